@@ -1,0 +1,130 @@
+// A supply chain model: its units, the substances that it tracks, and its processes.
+must not panic
+
+// Many records may share one string of a file, so without a limit a small file could fill memory.
+pub const max_label_bytes = 1000
+
+pub fn is_label(text: Str) -> Bool {
+  1 <= text.size <= max_label_bytes and not text.chars.any(char => char.is_unsafe_to_print())
+}
+
+// `scale` is the unit's size, relative to the others of its dimension.
+pub data Unit { name: Text, dimension: Text, scale: F64 }
+
+pub data Substance { name: Text, unit: Size }
+
+// `target` is a position among the processes for an input, and the substances for an emission.
+pub data Exchange { target: Size, amount: F64, unit: Size }
+
+// The lists say what it takes to make one `unit` of the process's product.
+pub data Process {
+  id: Text,
+  name: Text,
+  unit: Size,
+  is_confidential: Bool = false,
+  inputs: List<Exchange> = [],
+  emissions: List<Exchange> = [],
+}
+
+pub type Model {
+  pub readonly units: List<Unit>,
+  pub readonly substances: List<Substance>,
+  pub readonly processes: List<Process>,
+}
+  // Whatever a model refers to is in its tables.
+  claim every substance in @substances { substance.unit < @units.size }
+  claim every process in @processes {
+    process.unit < @units.size
+      and (every input in process.inputs {
+        input.target < @processes.size and input.unit < @units.size
+      })
+      and (every emission in process.emissions {
+        emission.target < @substances.size and emission.unit < @units.size
+      })
+  }
+
+pub type Invalid =
+  | bad_label
+  | duplicate(what: Text, name: Text)
+  | bad_scale(unit: Text)
+  | bad_reference(owner: Text)
+  | bad_amount(process: Text)
+
+pub Invalid is Shown {
+  fn text(self) -> Text {
+    match self {
+      :bad_label => "a name must have 1 to {max_label_bytes} bytes, and no control characters"
+      :duplicate(what, name) => "the {what} {name} is declared twice"
+      :bad_scale(unit) => "the scale of the unit {unit} must be a positive number"
+      :bad_reference(owner) => "{owner} refers to something that isn't in the tables"
+      :bad_amount(process) => "{process} has a negative input, or an amount that isn't a number"
+    }
+  }
+}
+
+// Whether each exchange's unit suits its target isn't checked here, so that a model with that
+// mistake can still be read, shown and mended.
+pub fn Model.new(
+  take units: List<Unit>,
+  take substances: List<Substance>,
+  take processes: List<Process>,
+) -> Model fails Invalid {
+  claim if succeeds {
+    identical(result.units, old units)
+      and identical(result.substances, old substances)
+      and identical(result.processes, old processes)
+  }
+
+  if not all_labels(units, substances, processes).all(is_label) { fail :bad_label }
+  check_unique("unit", units.map(unit => unit.name[..]))
+  check_unique("substance", substances.map(substance => substance.name[..]))
+  check_unique("process", processes.map(process => process.id[..]))
+
+  for unit in units {
+    if not (unit.scale > 0.0 and unit.scale.is_finite()) { fail :bad_scale(unit.name) }
+  }
+
+  for substance in substances {
+    if substance.unit >= units.size { fail :bad_reference(substance.name) }
+  }
+
+  for process in processes {
+    if process.unit >= units.size
+        or not are_in_range(process.inputs, processes.size, units.size)
+        or not are_in_range(process.emissions, substances.size, units.size) {
+      fail :bad_reference(process.id)
+    }
+
+    if not has_valid_amounts(process) { fail :bad_amount(process.id) }
+  }
+
+  Model { units, substances, processes }
+}
+
+// Every string in the model, in the order of its tables, with repeats.
+pub fn Model.labels(self) -> List<Str> { all_labels(@units, @substances, @processes) }
+
+fn all_labels(units: [Unit], substances: [Substance], processes: [Process]) -> List<Str> {
+  units.map(unit => unit.name[..])
+    + units.map(unit => unit.dimension[..])
+    + substances.map(substance => substance.name[..])
+    + processes.map(process => process.id[..])
+    + processes.map(process => process.name[..])
+}
+
+fn check_unique(what: Str, names: [Str]) fails Invalid {
+  var seen = Set<Text>()
+  for name in names {
+    if not seen.add(name) { fail :duplicate(what, name) }
+  }
+}
+
+fn are_in_range(exchanges: [Exchange], target_count: Size, unit_count: Size) -> Bool {
+  exchanges.all(exchange => exchange.target < target_count and exchange.unit < unit_count)
+}
+
+// An emission may be negative, which is a credit.
+fn has_valid_amounts(process: Process) -> Bool {
+  process.inputs.all(input => input.amount.is_finite() and input.amount >= 0.0)
+    and process.emissions.all(emission => emission.amount.is_finite())
+}
