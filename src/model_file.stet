@@ -1,0 +1,175 @@
+// The binary file. README.md gives its layout.
+must not panic
+
+import crc
+import cursor { Cursor }
+import leb128
+import ./model { Exchange, Model, Process, Substance, Unit }
+
+const magic = "SFPM"
+const version: u8 = 1
+const checksum_size = 4
+
+pub type Damaged =
+  | not_a_model
+  | unknown_version(u8)
+  | bad_checksum
+  | malformed(offset: Size)
+  | invalid(model.Invalid)
+
+pub Damaged is Shown {
+  fn text(self) -> Text {
+    match self {
+      :not_a_model => "this isn't a model file"
+      :unknown_version(number) => "the file has version {number}, and only {version} is known"
+      :bad_checksum => "the file is damaged or cut short: its checksum is wrong"
+      :malformed(offset) => "the file is malformed at byte {offset}"
+      :invalid(reason) => "{reason}"
+    }
+  }
+}
+
+// The string pool is always built afresh, so it has nothing that the tables don't refer to.
+pub fn encode(source: Model) -> List<u8> {
+  var pool = Pool {}, tables = List<u8>()
+  put_size(edit tables, source.units.size)
+  for unit in source.units {
+    put_size(edit tables, pool.position_of(unit.name))
+    put_size(edit tables, pool.position_of(unit.dimension))
+    tables.put_le64(unit.scale.bits())
+  }
+
+  put_size(edit tables, source.substances.size)
+  for substance in source.substances {
+    put_size(edit tables, pool.position_of(substance.name))
+    put_size(edit tables, substance.unit)
+  }
+
+  put_size(edit tables, source.processes.size)
+  for process in source.processes {
+    put_size(edit tables, pool.position_of(process.id))
+    put_size(edit tables, pool.position_of(process.name))
+    put_size(edit tables, process.unit)
+    tables.push(if process.is_confidential { 1 } else { 0 })
+    put_exchanges(edit tables, process.inputs)
+    put_exchanges(edit tables, process.emissions)
+  }
+
+  var file = copy magic.bytes
+  file.push(version)
+  pool.write_to(edit file)
+  file.extend(tables)
+  file.put_le32(crc.crc32(0, file))
+  file
+}
+
+type Pool { positions: Map<Text, Size> = Map() }
+
+fn Pool.position_of(edit self, label: Str) -> Size {
+  @positions.get_or_insert(label, @positions.size)
+}
+
+// A zero ends each string, so that two neighbors can't spell a removed name between them.
+fn Pool.write_to(self, edit out: List<u8>) {
+  put_size(edit out, @positions.size)
+  for label, _ in @positions {
+    out.extend(label)
+    out.push(0)
+  }
+}
+
+fn put_size(edit out: List<u8>, size: Size) { leb128.put(edit out, u64(size)) }
+
+fn put_exchanges(edit out: List<u8>, exchanges: [Exchange]) {
+  put_size(edit out, exchanges.size)
+  for exchange in exchanges {
+    put_size(edit out, exchange.target)
+    put_size(edit out, exchange.unit)
+    out.put_le64(exchange.amount.bits())
+  }
+}
+
+pub fn decode(file: [u8]) -> Model fails Damaged {
+  if not file.starts_with(magic) or file.size <= magic.size + checksum_size { fail :not_a_model }
+  if file[magic.size] != version { fail :unknown_version(file[magic.size]) }
+  body = file[..file.size - checksum_size]
+  if file.le32(body.size) != crc.crc32(0, body) { fail :bad_checksum }
+
+  read_model(body) catch e {
+    match e {
+      cursor.Error(error) => fail :malformed(error.offset)
+      model.Invalid(reason) => fail :invalid(reason)
+      Damaged(damage) => fail damage
+    }
+  }
+}
+
+// Lists grow as their records are read, so a false count can't make it allocate much.
+fn read_model(body: [u8]) -> Model {
+  var reader = cursor.new(body)
+  _ = reader.bytes(magic.size + 1)
+  pool = read_pool(edit reader)
+
+  var units = List<Unit>()
+  for _ in 0..reader.varint_size() {
+    name = read_label(edit reader, pool)
+    dimension = read_label(edit reader, pool)
+    units.push(Unit { name, dimension, scale: F64.from_bits(reader.le64()) })
+  }
+
+  var substances = List<Substance>()
+  for _ in 0..reader.varint_size() {
+    name = read_label(edit reader, pool)
+    substances.push(Substance { name, unit: reader.varint_size() })
+  }
+
+  var processes = List<Process>()
+  for _ in 0..reader.varint_size() { processes.push(read_process(edit reader, pool)) }
+
+  if not reader.is_at_end() { fail Damaged.malformed(reader.position()) }
+  Model.new(units, substances, processes)
+}
+
+fn read_pool(edit reader: Cursor) -> List<Text> {
+  var pool = List<Text>()
+  for _ in 0..reader.varint_size() {
+    offset = reader.position()
+    label = reader.bytes_until(0).utf8() else fail Damaged.malformed(offset)
+    if not model.is_label(label) { fail model.Invalid.bad_label }
+    pool.push(label)
+  }
+
+  pool
+}
+
+fn read_label(edit reader: Cursor, pool: [Text]) -> Text {
+  offset = reader.position()
+  pool.get(reader.varint_size()) else fail Damaged.malformed(offset)
+}
+
+fn read_process(edit reader: Cursor, pool: [Text]) -> Process {
+  id = read_label(edit reader, pool)
+  name = read_label(edit reader, pool)
+  unit = reader.varint_size()
+  offset = reader.position()
+  is_confidential = match reader.u8() {
+    0 => false
+    1 => true
+    else => fail Damaged.malformed(offset)
+  }
+
+  inputs = read_exchanges(edit reader)
+  emissions = read_exchanges(edit reader)
+  Process { id, name, unit, is_confidential, inputs, emissions }
+}
+
+fn read_exchanges(edit reader: Cursor) -> List<Exchange> {
+  var exchanges = List<Exchange>()
+  for _ in 0..reader.varint_size() {
+    target = reader.varint_size()
+    unit = reader.varint_size()
+    exchanges.push(Exchange { target, unit, amount: F64.from_bits(reader.le64()) })
+  }
+
+  exchanges
+}

@@ -1,0 +1,76 @@
+fn sample() -> Model {
+  Model.new(
+    [Unit { name: "kg", dimension: "mass", scale: 1.0 }],
+    [Substance { name: "CO2", unit: 0 }],
+    [
+      Process {
+        id: "ore",
+        name: "ore",
+        unit: 0,
+        is_confidential: true,
+        inputs: [Exchange { target: 0, amount: 0.5, unit: 0 }],
+        emissions: [Exchange { target: 0, amount: -2.0, unit: 0 }],
+      },
+    ],
+  )
+}
+
+// The sample without its checksum, worked by hand from the layout in README.md.
+fn sample_body() -> List<u8> {
+  concat([
+    "SFPM\u{1}",
+    "\u{4}kg\u{0}mass\u{0}CO2\u{0}ore\u{0}",
+    [1, 0, 1, 0, 0, 0, 0, 0, 0, 0xf0, 0x3f],  // The units start at byte 22,
+    [1, 2, 0],                                // the substances at 33,
+    [1, 3, 3, 0, 1],                          // the processes at 36,
+    [1, 0, 0, 0, 0, 0, 0, 0, 0, 0xe0, 0x3f],  // the inputs at 41,
+    [1, 0, 0, 0, 0, 0, 0, 0, 0, 0, 0xc0],     // and the emissions at 52.
+  ])
+}
+
+fn sealed(take body: List<u8>) -> List<u8> {
+  body.put_le32(crc.crc32(0, body))
+  body
+}
+
+fn with_byte(offset: Size, byte: u8) -> List<u8> {
+  var body = sample_body()
+  body[offset] = byte
+  sealed(body)
+}
+
+test "the layout, worked by hand" {
+  expect encode(sample()) == sealed(sample_body())
+  expect decode(sealed(sample_body())).processes == sample().processes
+}
+
+test "a file that's cut short, or has any bit flipped, is refused" {
+  file = encode(sample())
+  for offset in 0..file.size {
+    expect decode(file[..offset]) fails _
+    for bit in 0..8 {
+      var damaged = copy file
+      damaged[offset] ^= u8(1) << bit
+      expect decode(damaged) fails _
+    }
+  }
+}
+
+test "a malformed file is refused even if its checksum is right" {
+  expect decode(with_byte(0, 'X')) fails :not_a_model
+  expect decode(with_byte(4, 2)) fails :unknown_version(2)
+  expect decode(with_byte(6, 0xff)) fails :malformed(6)
+  expect decode(with_byte(6, '\n')) fails :invalid(:bad_label)
+  expect decode(with_byte(23, 4)) fails :malformed(23)
+  expect decode(with_byte(40, 2)) fails :malformed(40)
+  expect decode(with_byte(42, 1)) fails :invalid(:bad_reference("ore"))
+  expect decode(with_byte(52, 100)) fails :malformed(63)
+  expect decode(sealed(sample_body() + [0])) fails :malformed(63)
+}
+
+test "whatever is read can be written and read back" (position: u8, byte: u8) {
+  first = decode(with_byte(Int(position) % sample_body().size, byte)) catch _ { return }
+  second = decode(encode(first))
+  expect second.units == first.units and second.substances == first.substances
+  expect second.processes == first.processes
+}
