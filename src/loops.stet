@@ -1,0 +1,144 @@
+// Solves one loop: a group of members in which each leads, in the end, to all the others. A link
+// from one member to another says how much of the second each unit of the first brings with it.
+//
+// Elimination copes with any loop, but its cost grows with the cube of the size. Following the
+// links round and round is much quicker for a large loop, unless it gives back nearly all that
+// enters it. So a large loop is tried that way first.
+import ./recipes { Term }
+
+const max_small_size = 64
+const max_eliminated_size = 5000  // Its matrix takes 200 MB.
+
+// How long to follow the links, if elimination is there to fall back on, and if it isn't.
+const quick_rounds = 500
+const patient_rounds = 20_000
+
+// A loop has to keep more than this share of what it makes. Any less may be just rounding error.
+const min_surplus = 1e-12
+
+pub table Unsolvable | message: Str {
+  runaway            | "consumes as much as it makes, or more"
+  unsettled          | "doesn't settle: it consumes nearly as much as it makes, or more"
+}
+
+pub type Loop = eliminated(Factors) | followed(Circuit)
+
+// Neither a link nor a starting amount may be negative.
+pub fn Loop.new(links: [List<Term>]) -> Loop fails Unsolvable {
+  if links.size > max_small_size {
+    can_eliminate = links.size <= max_eliminated_size
+    circuit = Circuit.new(links)
+    if circuit.settles_within(if can_eliminate { quick_rounds } else { patient_rounds }) {
+      return :followed(circuit)
+    }
+
+    if not can_eliminate { fail :unsettled }
+  }
+
+  :eliminated(Factors.new(links))
+}
+
+// Replaces the amount that enters at each member with that member's total.
+pub fn Loop.solve(self, edit amounts: [F64]) {
+  match self {
+    :eliminated(factors) => factors.solve(edit amounts)
+    :followed(circuit) => _ = circuit.follow(edit amounts, max_steps: none)
+  }
+}
+
+// The LU factors of the identity matrix less the links, in one square.
+pub type Factors { rows: List<List<F64>> }
+
+// Since no link is negative, this needs no pivoting, and the pivots are all positive exactly when
+// the loop makes more than it consumes.
+fn Factors.new(links: [List<Term>]) -> Factors fails Unsolvable {
+  size = links.size
+  var rows = List.filled_by(size, _ => List.filled(size, 0.0))
+  for member, outgoing in links {
+    rows[member][member] += 1.0
+    for link in outgoing { rows[link.target][member] -= link.amount }
+  }
+
+  for pivot in 0..size {
+    if not (rows[pivot][pivot] > min_surplus) { fail :runaway }
+    for below in pivot + 1..size {
+      if rows[below][pivot] == 0.0 { continue }
+      rows.edit_two(pivot, below, (pivot_row, row) => {
+        factor = row[pivot] / pivot_row[pivot]
+        row[pivot] = factor
+        for column in pivot + 1..size { row[column] -= factor * pivot_row[column] }
+      })
+    }
+  }
+
+  Factors { rows }
+}
+
+fn Factors.solve(self, edit amounts: [F64]) {
+  for at, row in @rows { amounts[at] -= dot(row[..at], amounts[..at]) }
+  for at, row in reverse @rows {
+    amounts[at] = (amounts[at] - dot(row[at + 1..], amounts[at + 1..])) / row[at]
+  }
+}
+
+fn dot(first: [F64], second: [F64]) -> F64 {
+  var sum = 0.0
+  for at, number in first { sum += number * second[at] }
+  sum
+}
+
+// A member's link to itself is kept apart, as the share of its own product that it has left.
+pub type Circuit { links: List<List<Term>>, surpluses: List<F64> }
+
+fn Circuit.new(links: [List<Term>]) -> Circuit fails Unsolvable {
+  var circuit = Circuit { links: [], surpluses: [] }
+  for member, outgoing in links {
+    surplus = 1.0 - outgoing.filter(link => link.target == member).sum(link => link.amount)
+    if not (surplus > min_surplus) { fail :runaway }
+    circuit.links.push(outgoing.filter(link => link.target != member))
+    circuit.surpluses.push(surplus)
+  }
+
+  circuit
+}
+
+// If it settles with an amount entering at every member, it settles for any amounts.
+fn Circuit.settles_within(self, rounds: Size) -> Bool {
+  var amounts = List.filled(@links.size, 1.0)
+  @follow(edit amounts, rounds * @links.size) and amounts.all(amount => amount.is_finite())
+}
+
+// Passes amounts along the links until what's left is negligible. Returns false if it gave up.
+fn Circuit.follow(self, edit totals: [F64], max_steps: Int?) -> Bool {
+  var arriving = copy totals, queue = Deque<Size>(), steps = 0
+  var is_queued = arriving.map(amount => amount != 0.0)
+  for member in 0..totals.size {
+    if is_queued[member] { queue.push_back(member) }
+  }
+
+  totals.fill(0.0)
+  while queue.pop_front() is some(member) {
+    if steps == max_steps { return false }
+    steps += 1
+    is_queued[member] = false
+    amount = replace(edit arriving[member], 0.0) / @surpluses[member]
+    totals[member] += amount
+    for link in @links[member] {
+      next = link.target
+      arriving[next] += amount * link.amount
+      if not is_queued[next] and not is_negligible(arriving[next], totals[next]) {
+        is_queued[next] = true
+        queue.push_back(next)
+      }
+    }
+  }
+
+  // Overflow stops the passing too, and this keeps it from going unnoticed.
+  for member, amount in arriving { totals[member] += amount }
+  true
+}
+
+// A subnormal amount may round back to itself when it's scaled down, and so would circle forever.
+fn is_negligible(amount: F64, total: F64) -> Bool {
+  not (amount > total * F64.epsilon() and amount >= F64.smallest_normal())
+}
