@@ -4,11 +4,14 @@ import system
 import ./listing
 import ./model { Model }
 import ./model_file
+import ./report
+import ./totals
 
 // Folds confidential processes out of a supply chain model.
 type Command =
   | pack(listing: cli.File, out: cli.File)  // make a model file from a text listing
   | show(model: cli.File)                   // print a model file as a text listing
+  | totals(model: cli.File)                 // print what one unit of each product emits
 
 Command is cli.Cli
 
@@ -30,10 +33,21 @@ fn show(input: Path) {
   io.with_stdout(add => add(text))
 }
 
+fn print_totals(input: Path) {
+  source = read_model(input)
+  footprints = totals.of(source)
+  io.with_stdout(add => {
+    for at, process in source.processes {
+      add(report.totals_table(source, process, footprints[at]))
+    }
+  })
+}
+
 fn run(command: Command) {
   match command {
     :pack(input, output) => pack(input.path(), output.path())
     :show(input) => show(input.path())
+    :totals(input) => print_totals(input.path())
   }
 }
 

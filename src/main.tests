@@ -25,6 +25,27 @@ test "what show prints packs into the same file" with scenarios {
   })
 }
 
+test "totals prints a table for each product" with scenarios {
+  text = """
+    unit kg mass 1
+    substance CO2 kg
+    process a kg Apples
+      uses 0.25 kg a
+      emits 1 kg CO2
+    process b kg Berries
+    """
+  with_model(text, () => {
+    expect run_command("totals in").stdout == """
+      Apples (a), per kg
+                          total
+        CO2 (kg)  1.33333333333
+      Berries (b), per kg
+        no emissions
+
+      """
+  })
+}
+
 test "bad input exits with 1, and a bad command or path with 2" with scenarios {
   with_model(bicycle, () => {
     write_file("bad.txt", "substance CO2 kg")
