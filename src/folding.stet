@@ -1,13 +1,19 @@
 // Eliminates the confidential processes. For each customer that remains, it works out how much of
 // each confidential product is needed, directly or through other confidential processes, and adds
 // that much of their recipes to the customer's own.
+import ./exposure { Contribution, Exposure, Route }
 import ./model { Model }
 import ./network { Network }
 import ./rebuild { Survivor }
 import ./recipes { Recipe, Term }
 import ./totals { TooLarge }
 
-pub data Folded { reduced: Model }
+pub data Folded { reduced: Model, warnings: List<Warning> }
+
+// Its positions are in the source's numbering.
+pub data Warning { customer: Size, figure: Figure, cause: Exposure }
+
+pub type Figure = input(Size) | emission(Size)
 
 pub fn fold(source: Model) -> Folded {
   all_recipes = recipes.of(source)
@@ -21,23 +27,39 @@ pub fn fold(source: Model) -> Folded {
     }
   })
 
-  var chain = Network.new(source, links), survivors = List<Survivor>()
+  var chain = Network.new(source, links), survivors = List<Survivor>(), warnings = List<Warning>()
   for customer, process in source.processes {
     if process.is_confidential { continue }
     own = all_recipes[customer]
-    var inputs = public_inputs(source, own), emissions = copy own.emissions
-    for demand in chain.spread(confidential_inputs(source, own)) {
+    purchases = confidential_inputs(source, own)
+    routes = exposure.routes(links, purchases)
+
+    var inputs = List<Contribution>(), emissions = List<Contribution>()
+    for demand in chain.spread(purchases) {
       recipe = all_recipes[demand.target]
-      inputs.extend(scaled(public_inputs(source, recipe), demand.amount))
-      emissions.extend(scaled(recipe.emissions, demand.amount))
+      route = routes.get(demand.target) else panic("demand only goes where the links lead")
+      inputs.extend(contributions(public_inputs(source, recipe), demand, route))
+      emissions.extend(contributions(recipe.emissions, demand, route))
     }
 
-    recipe = Recipe { inputs: recipes.merged(inputs), emissions: recipes.merged(emissions) }
+    recipe = Recipe {
+      inputs: added(public_inputs(source, own), inputs),
+      emissions: added(own.emissions, emissions),
+    }
+
     if not is_finite(recipe) { fail TooLarge { process: process.id } }
     survivors.push(Survivor { position: customer, recipe })
+
+    for (target, cause) in exposure.exposed_figures(inputs) {
+      warnings.push(Warning { customer, figure: :input(target), cause })
+    }
+
+    for (target, cause) in exposure.exposed_figures(emissions) {
+      warnings.push(Warning { customer, figure: :emission(target), cause })
+    }
   }
 
-  Folded { reduced: rebuild.model_of(source, survivors) }
+  Folded { reduced: rebuild.model_of(source, survivors), warnings }
 }
 
 fn confidential_inputs(source: Model, recipe: Recipe) -> List<Term> {
@@ -48,8 +70,15 @@ fn public_inputs(source: Model, recipe: Recipe) -> List<Term> {
   recipe.inputs.filter(input => not source.processes[input.target].is_confidential)
 }
 
-fn scaled(terms: [Term], factor: F64) -> List<Term> {
-  terms.map(term => Term { ..term, amount: term.amount * factor })
+fn contributions(terms: [Term], demand: Term, route: Route) -> List<Contribution> {
+  terms.map(term => {
+    amount = term.amount * demand.amount
+    Contribution { target: term.target, amount, supplier: demand.target, route }
+  })
+}
+
+fn added(own: [Term], parts: [Contribution]) -> List<Term> {
+  recipes.merged(own + parts.map(part => Term { target: part.target, amount: part.amount }))
 }
 
 fn is_finite(recipe: Recipe) -> Bool {

@@ -1,0 +1,70 @@
+// Finds the folded figures that give away something about a single confidential supplier.
+import ./recipes { Term }
+
+// How a customer's demand reaches a confidential process: all through one of its direct
+// confidential suppliers, or through more than one.
+pub type Route = through(Size) | several
+
+// What one confidential supplier's recipe adds to one of a customer's figures.
+pub data Contribution { target: Size, amount: F64, supplier: Size, route: Route }
+
+pub type Exposure =
+  | only_from(Size)  // No other confidential recipe adds to the figure.
+  | only_through(Size)  // Several do, but the sum is still this one direct supplier's footprint.
+
+// Takes the contributions to one figure. The customer's own share doesn't hide a supplier's, since
+// whoever knows it can subtract it.
+pub fn of(parts: [Contribution]) -> Exposure? {
+  require parts.size > 0
+
+  claim (result is some(:only_from(_))) == every part in parts { part.supplier == parts[0].supplier }
+  claim if result is some(:only_from(supplier)) { supplier == parts[0].supplier }
+  claim if result is some(:only_through(supplier)) {
+    every part in parts { part.route == :through(supplier) }
+  }
+
+  // Whoever the supplier is, it never stands alone behind a figure that has no warning.
+  claim if result is none {
+    every supplier: Size {
+      (any part in parts { part.supplier != supplier })
+        and (any part in parts { part.route != :through(supplier) })
+    }
+  }
+
+  first = parts[0]
+  if parts.all(part => part.supplier == first.supplier) { return :only_from(first.supplier) }
+  if first.route is :through(supplier) and parts.all(part => part.route == first.route) {
+    return :only_through(supplier)
+  }
+
+  none
+}
+
+// Takes the contributions to one of a customer's lists, and returns the exposed figures' targets.
+pub fn exposed_figures(contributions: [Contribution]) -> List<(Size, Exposure)> {
+  // A contribution of nothing mustn't pass for a second supplier.
+  var parts = contributions.filter(part => part.amount != 0.0)
+  parts.sort_by_int(part => part.target)
+
+  var exposed = List<(Size, Exposure)>()
+  for figure in parts.chunks_by(part => part.target) {
+    if of(figure) is some(exposure) { exposed.push((figure[0].target, exposure)) }
+  }
+
+  exposed
+}
+
+// Returns the route to each process that a customer's purchases reach along `links`.
+pub fn routes(links: [List<Term>], purchases: [Term]) -> Map<Size, Route> {
+  var found = Map<Size, Route>()
+  var pending = purchases.map(purchase => (purchase.target, Route.through(purchase.target)))
+  while pending.pop() is some((process, arrival)) {
+    known = found.get(process)
+    route = if known is none or known == arrival { arrival } else { Route.several }
+    if known == route { continue }
+    found[process] = route
+    for link in links[process] { pending.push((link.target, route)) }
+  }
+
+  found
+}
