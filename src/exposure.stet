@@ -9,7 +9,7 @@ pub type Route = through(Size) | several
 pub data Contribution { target: Size, amount: F64, supplier: Size, route: Route }
 
 pub type Exposure =
-  | only_from(Size)  // No other confidential recipe adds to the figure.
+  | only_from(Size)     // No other confidential recipe adds to the figure.
   | only_through(Size)  // Several do, but the sum is still this one direct supplier's footprint.
 
 // Takes the contributions to one figure. The customer's own share doesn't hide a supplier's, since
@@ -17,7 +17,8 @@ pub type Exposure =
 pub fn of(parts: [Contribution]) -> Exposure? {
   require parts.size > 0
 
-  claim (result is some(:only_from(_))) == every part in parts { part.supplier == parts[0].supplier }
+  claim (result is some(:only_from(_)))
+    == every part in parts { part.supplier == parts[0].supplier }
   claim if result is some(:only_from(supplier)) { supplier == parts[0].supplier }
   claim if result is some(:only_through(supplier)) {
     every part in parts { part.route == :through(supplier) }

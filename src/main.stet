@@ -1,6 +1,9 @@
 import cli
 import io
 import system
+import ./comparison { Tolerance }
+import ./folding
+import ./leaks
 import ./listing
 import ./model { Model }
 import ./model_file
@@ -9,11 +12,18 @@ import ./totals
 
 // Folds confidential processes out of a supply chain model.
 type Command =
+  // write the model without its confidential processes
+  | fold(model: cli.File, out: cli.File, FoldOptions)
   | pack(listing: cli.File, out: cli.File)  // make a model file from a text listing
   | show(model: cli.File)                   // print a model file as a text listing
   | totals(model: cli.File)                 // print what one unit of each product emits
 
+data FoldOptions {
+  tolerance: Tolerance = 1e-9,  // the largest relative change allowed in any total
+}
+
 Command is cli.Cli
+FoldOptions is cli.Cli { tolerance as "--tolerance X" }
 
 type OutputIsInput {}
 
@@ -22,6 +32,39 @@ OutputIsInput is Shown {
 }
 
 fn read_model(path: Path) -> Model { model_file.decode(io.read(path)) }
+
+fn fold(input: Path, output: Path, tolerance: Tolerance) {
+  // Nothing is saved unless those very bytes have been read back and have passed both checks.
+  claim before io.save(_, bytes, _) {
+    any read_model(_) returned original {
+      any model_file.decode(read_back) returned written {
+        read_back == bytes
+          and leaks.check(original, written) returned _
+          and comparison.compare(original, written, tolerance) returned _
+      }
+    }
+  }
+
+  claim before io.save(path, _, _) { io.is_same_file(input, path) returned false }
+  claim never uses files except [files.read, io.save]
+
+  if io.is_same_file(input, output) { fail OutputIsInput {} }
+  source = read_model(input)
+  folded = folding.fold(source)
+  file = model_file.encode(folded.reduced)
+
+  reduced = model_file.decode(file) catch e { panic("the new file can't be read back: {e}") }
+  leaks.check(source, reduced)
+  products = comparison.compare(source, reduced, tolerance)
+
+  // The warnings come first, so that an interrupted run can't leave the file without them.
+  for warning in folded.warnings { io.print_error(report.warning_line(source, warning)) }
+  io.save(output, file)
+  io.with_stdout(add => {
+    for product in products { add(report.comparison_table(source, product)) }
+    add(report.summary(source, products, folded.warnings.size, tolerance))
+  })
+}
 
 fn pack(input: Path, output: Path) {
   if io.is_same_file(input, output) { fail OutputIsInput {} }
@@ -45,6 +88,7 @@ fn print_totals(input: Path) {
 
 fn run(command: Command) {
   match command {
+    :fold(input, output, options) => fold(input.path(), output.path(), options.tolerance)
     :pack(input, output) => pack(input.path(), output.path())
     :show(input) => show(input.path())
     :totals(input) => print_totals(input.path())

@@ -65,3 +65,106 @@ test "a reader that goes away ends the tool with 141" with scenarios {
     expect process.wait_for_exit(1m) == 141
   })
 }
+
+test "fold writes the reduced model, compares the totals and warns" with scenarios {
+  with_model(bicycle, () => {
+    stdout = """
+      City bicycle (bicycle), per item
+                  before  after  difference
+        CO2 (kg)    44.4   44.4     1.6e-16
+        SF6 (g)     0.05   0.05           0
+      Grid power (power), per kWh
+                          before           after  difference
+        CO2 (kg)  0.733333333333  0.733333333333           0
+      Fuel oil (fuel), per kg
+                          before           after  difference
+        CO2 (kg)  0.666666666667  0.666666666667           0
+      Removed 3 processes and kept 3, with 2 warnings.
+      The largest relative difference is 1.6e-16, and the tolerance is 1e-9.
+
+      """
+    stderr = """
+      warning: bicycle: the folded use of fuel comes from just one confidential supplier, Okafor tires (sup-102)
+      warning: bicycle: the folded emission of SF6 comes from just one confidential supplier, Brightwater smelter (sup-103)
+
+      """
+    expect run_command("fold in out") == CommandResult { stdout, stderr }
+    expect run_command("show out").stdout.contains("""
+      process bicycle item 'City bicycle'
+        uses 46 kWh power
+        uses 1 kg fuel
+        emits 10 kg CO2
+        emits 0.05 g SF6
+
+      """)
+
+    file = read_file_bytes("out") else panic("fold succeeded")
+    expect ["sup-", "Halvorsen", "Okafor", "Brightwater"].all(secret => not file.contains(secret))
+  })
+}
+
+test "a warning says when a figure only passes through one supplier" with scenarios {
+  with_model(bicycle.replace("uses 2 item sup-102", ""), () => {
+    expect run_command("fold in out").stderr.contains(
+      "emission of CO2 comes through just one confidential supplier, Halvorsen frames (sup-101)\n"
+    )
+  })
+}
+
+test "folding a reduced model changes nothing" with scenarios {
+  with_model(bicycle, () => {
+    expect run_command("fold in out").exit_code == 0
+    expect run_command("fold out again --tolerance 0").stderr == ""
+    expect read_file_bytes("again") == read_file_bytes("out")
+  })
+}
+
+test "a fold that's refused says why, and leaves the output as it was" with scenarios {
+  (text, options, message) = each(
+    (
+      bicycle.replace("uses 14 kWh", "uses 14 kg"),
+      "",
+      "incompatible units: sup-103 lists power in kg (mass), but it's measured in kWh (energy)",
+    ),
+    (
+      bicycle.replace("City bicycle", "Bicycle with OKAFOR TIRES"),
+      "",
+      "the confidential \"Okafor tires\" would survive in \"Bicycle with OKAFOR TIRES\": rename one of them",
+    ),
+    (
+      bicycle.replace("uses 14 kWh power", "uses 0.4 item sup-101"),
+      "",
+      "the loop through sup-101 consumes as much as it makes, or more",
+    ),
+    (
+      copy bicycle,
+      "--tolerance 0",
+      "the CO2 total of bicycle would go from 44.39999999999999 to 44.4, which is outside the tolerance of 0",
+    ),
+  )
+  with_model(text, () => {
+    write_file("out", "earlier")
+    expect run_command("fold in out {options}") == refusal(1, message)
+    expect scenarios.read_file("out") == "earlier"
+  })
+}
+
+test "fold refuses to overwrite its input, or to take a tolerance that allows anything"
+    with scenarios {
+  with_model(bicycle, () => {
+    expect run_command("fold in ./in") == refusal(2, "the output would overwrite the input")
+    expect run_command("fold in out --tolerance {each("1", "-1", "nan")}").exit_code == 2
+  })
+}
+
+test "whatever fails, the output is the old file or the new one" with scenarios {
+  with_model(bicycle, () => {
+    write_file("out", "earlier")
+    scenarios.check_all_or_nothing("fold in out")
+  })
+}
+
+test "two commands on the same files act as if one ran after the other" with scenarios {
+  other = each("fold in out", "pack in.txt out", "show out")
+  with_model(bicycle, () => scenarios.check_concurrent("fold in out", other))
+}

@@ -1,6 +1,8 @@
-// The tables that the commands print.
+// The tables and warnings that the commands print.
 import printf
 import unicode
+import ./comparison { Product }
+import ./folding { Warning }
 import ./model { Model, Process }
 import ./totals { Footprint }
 
@@ -8,6 +10,43 @@ pub fn totals_table(source: Model, process: Process, footprint: Footprint) -> Te
   rows: List<List<Text>> =
     footprint.map(total => [substance_cell(source, total.substance), figure(total.net)])
   product_table(source, process, ["total"], rows)
+}
+
+pub fn comparison_table(source: Model, product: Product) -> Text {
+  rows: List<List<Text>> = product.changes.map(change => {
+    name = substance_cell(source, change.substance)
+    [name, figure(change.before), figure(change.after), ratio(change.difference())]
+  })
+
+  product_table(source, source.processes[product.position], ["before", "after", "difference"], rows)
+}
+
+pub fn summary(source: Model, products: [Product], warning_count: Size, tolerance: F64) -> Text {
+  var largest = 0.0
+  for product in products {
+    for change in product.changes { largest = max(largest, change.difference()) }
+  }
+
+  removed = source.processes.count(process => process.is_confidential)
+  "Removed {removed.with_noun("process", "processes")} and kept {products.size.with_commas()}, "
+    + "with {warning_count.with_noun("warning", "warnings")}.\n"
+    + "The largest relative difference is {ratio(largest)}, and the tolerance is {tolerance}.\n"
+}
+
+pub fn warning_line(source: Model, warning: Warning) -> Text {
+  what = match warning.figure {
+    :input(process) => "use of {source.processes[process].id}"
+    :emission(substance) => "emission of {source.substances[substance].name}"
+  }
+
+  (preposition, position) = match warning.cause {
+    :only_from(supplier) => ("from", supplier)
+    :only_through(supplier) => ("through", supplier)
+  }
+
+  supplier = source.processes[position]
+  "warning: {source.processes[warning.customer].id}: the folded {what} comes {preposition} "
+    + "just one confidential supplier, {supplier.name} ({supplier.id})"
 }
 
 fn product_table(source: Model, process: Process, columns: [Text], rows: [List<Text>]) -> Text {
@@ -25,3 +64,5 @@ fn substance_cell(source: Model, at: Size) -> Text {
 }
 
 fn figure(amount: F64) -> Text { printf.format_double(amount, 'g', 12) }
+
+fn ratio(difference: F64) -> Text { printf.format_double(difference, 'g', 2) }

@@ -6,3 +6,19 @@ example="$(dirname "$0")/../examples/bicycle.txt"
 
 "$PROGRAM" pack "$example" full.sfp
 "$PROGRAM" show full.sfp | grep -q 'Halvorsen frames'
+
+"$PROGRAM" fold full.sfp shared.sfp > report 2> warnings
+grep -q 'Removed 3 processes and kept 3' report
+grep -q 'SF6 comes from just one confidential supplier' warnings
+if grep -aiE 'sup-|Halvorsen|Okafor|Brightwater' shared.sfp report; then
+  echo "a confidential name survived"
+  exit 1
+fi
+
+# A link is another name for the input, so it mustn't be written either.
+ln -s full.sfp link.sfp
+cp full.sfp original.sfp
+code=0
+"$PROGRAM" fold full.sfp link.sfp 2> error || code=$?
+test "$code" = 2
+cmp full.sfp original.sfp
