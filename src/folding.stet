@@ -16,6 +16,19 @@ pub data Warning { customer: Size, figure: Figure, cause: Exposure }
 pub type Figure = input(Size) | emission(Size)
 
 pub fn fold(source: Model) -> Folded {
+  claim if succeeds {
+    every process in source.processes { recipes.has_compatible_units(source, process) }
+  }
+
+  // Each process that comes out is one of the source's public ones, under its own name.
+  claim if succeeds {
+    every kept in result.reduced.processes {
+      any process in source.processes {
+        not process.is_confidential and kept.id == process.id and kept.name == process.name
+      }
+    }
+  }
+
   all_recipes = recipes.of(source)
 
   // Demand stops at a process that remains, since that one's own recipe goes on from there.

@@ -8,6 +8,14 @@ pub data Survivor { position: Size, recipe: Recipe }
 
 // The survivors have to be in order, and their recipes may only consume each other's products.
 pub fn model_of(source: Model, survivors: [Survivor]) -> Model {
+  require survivors.all(survivor => survivor.position < source.processes.size)
+
+  claim result.processes.size == survivors.size
+  claim every at, survivor in survivors {
+    result.processes[at].id == source.processes[survivor.position].id
+      and result.processes[at].name == source.processes[survivor.position].name
+  }
+
   var emitted = Set<Size>(), used_units = Set<Size>()
   for survivor in survivors {
     used_units.add(source.processes[survivor.position].unit)
