@@ -12,3 +12,14 @@
 4. Amounts in incompatible units are never added.
 5. A fold that's refused or interrupted leaves no partial or unchecked file, and my original is never overwritten.
 6. A damaged file is refused with a message, and never crashes the command.
+
+## Other rules
+- The search for names ignores case, accents, and whether words are joined by spaces, hyphens or underscores. A longer number isn't a match, so `p12` may stay when `p1` goes. Only strings are searched, since a very short identifier may appear in a number's bytes by chance.
+- The search's tables may take 4 GB, which is enough for several hundred thousand confidential processes. With more, the fold is refused.
+- A customer's own share of a figure doesn't count as a second supplier, and nor does an amount of zero.
+- In the reduced model, each amount is in the unit of its product or substance, repeats are added up, zeros are dropped and lists are in table order. That goes for untouched processes too, so that they look no different.
+- Units and substances that the reduced model doesn't use are dropped.
+- A loop that passed through a confidential process may leave a product consuming some of itself.
+- `pack` and `show` accept incompatible units and runaway loops, since they add nothing up. `fold` and `totals` refuse them anywhere in the model, even in a process that nobody buys from.
+- A loop that keeps no more than 1e-12 of what it makes counts as consuming all of it. A loop of more than 5,000 processes is also refused if it doesn't settle in 20,000 rounds, which happens when it gives back more than about 99.8% each round.
+- For a total below 1e-200, the tolerance is relative to 1e-200.
