@@ -1,8 +1,9 @@
 import cli
 import io
 import system
+import unix { Stderr }
 import ./comparison { Tolerance }
-import ./folding
+import ./folding { Warning }
 import ./leaks
 import ./listing
 import ./model { Model }
@@ -33,6 +34,21 @@ OutputIsInput is Shown {
 
 fn read_model(path: Path) -> Model { model_file.decode(io.read(path)) }
 
+// `io.print_error` won't do here, since it ignores a write that fails.
+fn print_warnings(source: Model, warnings: [Warning]) {
+  claim if succeeds {
+    every warning in warnings {
+      any Stderr.write(line) returned :done { line == report.warning_line(source, warning).bytes }
+    }
+  }
+
+  for warning in warnings {
+    if Stderr.write(report.warning_line(source, warning)) is :failed(reason) {
+      fail io.Error { path: "standard error", reason }
+    }
+  }
+}
+
 fn fold(input: Path, output: Path, tolerance: Tolerance) {
   // Nothing is saved unless those very bytes have been read back and have passed both checks.
   claim before io.save(_, bytes, _) {
@@ -41,6 +57,22 @@ fn fold(input: Path, output: Path, tolerance: Tolerance) {
         read_back == bytes
           and leaks.check(original, written) returned _
           and comparison.compare(original, written, tolerance) returned _
+      }
+    }
+  }
+
+  // What's saved is a fold of the input, and standard error has taken each of that fold's warnings.
+  claim before io.save(_, bytes, _) {
+    any read_model(path) returned original {
+      any folding.fold(model) returned outcome {
+        path == input
+          and identical(model, original)
+          and bytes == model_file.encode(outcome.reduced)
+          and every warning in outcome.warnings {
+            any Stderr.write(line) returned :done {
+              line == report.warning_line(original, warning).bytes
+            }
+          }
       }
     }
   }
@@ -58,7 +90,7 @@ fn fold(input: Path, output: Path, tolerance: Tolerance) {
   products = comparison.compare(source, reduced, tolerance)
 
   // The warnings come first, so that an interrupted run can't leave the file without them.
-  for warning in folded.warnings { io.print_error(report.warning_line(source, warning)) }
+  print_warnings(source, folded.warnings)
   io.save(output, file)
   io.with_stdout(add => {
     for product in products { add(report.comparison_table(source, product)) }

@@ -1,4 +1,5 @@
 // These tests run the real main on a simulated machine.
+import system { FakeDisk }
 import server/scenarios { CommandResult, read_file_bytes, run_command, write_file }
 
 const bicycle: Str = embed "../examples/bicycle.txt"
@@ -109,6 +110,15 @@ test "a warning says when a figure only passes through one supplier" with scenar
       "emission of CO2 comes through just one confidential supplier, Halvorsen frames (sup-101)\n"
     )
   })
+}
+
+test "nothing is saved if any warning is lost"
+    with Fs, Disk, FileInfo, FileControl = FakeDisk.new() {
+  Fs.files["in"] = model_file.encode(listing.parse(bicycle))
+  for _ in 0..each(0, 1) { Stderr.write.answer_next(:done) }
+  Stderr.write.answer_next(:failed(:full))
+  expect fold("in", "out", 1e-9) fails io.Error { path: "standard error", reason: :full, .. }
+  expect not Fs.files.has("out")
 }
 
 test "folding a reduced model changes nothing" with scenarios {

@@ -46,7 +46,7 @@ pub fn warning_line(source: Model, warning: Warning) -> Text {
 
   supplier = source.processes[position]
   "warning: {source.processes[warning.customer].id}: the folded {what} comes {preposition} "
-    + "just one confidential supplier, {supplier.name} ({supplier.id})"
+    + "just one confidential supplier, {supplier.name} ({supplier.id})\n"
 }
 
 fn product_table(source: Model, process: Process, columns: [Text], rows: [List<Text>]) -> Text {

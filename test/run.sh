@@ -15,6 +15,14 @@ if grep -aiE 'sup-|Halvorsen|Okafor|Brightwater' shared.sfp report; then
   exit 1
 fi
 
+# A file mustn't be written without its warnings, but a fold that has none loses nothing.
+code=0
+"$PROGRAM" fold full.sfp unwarned.sfp > report 2> /dev/full || code=$?
+test "$code" = 2
+test ! -e unwarned.sfp
+"$PROGRAM" fold shared.sfp again.sfp > report 2> /dev/full
+cmp shared.sfp again.sfp
+
 # A link is another name for the input, so it mustn't be written either.
 ln -s full.sfp link.sfp
 cp full.sfp original.sfp
