@@ -2,7 +2,7 @@
 // each confidential product is needed, directly or through other confidential processes, and adds
 // that much of their recipes to the customer's own.
 import ./exposure { Contribution, Exposure, Route }
-import ./model { Model }
+import ./model { Model, keeps_public_processes }
 import ./network { Network }
 import ./rebuild { Survivor }
 import ./recipes { Recipe, Term }
@@ -20,14 +20,8 @@ pub fn fold(source: Model) -> Folded {
     every process in source.processes { recipes.has_compatible_units(source, process) }
   }
 
-  // Each process that comes out is one of the source's public ones, under its own name.
-  claim if succeeds {
-    every kept in result.reduced.processes {
-      any process in source.processes {
-        not process.is_confidential and kept.id == process.id and kept.name == process.name
-      }
-    }
-  }
+  // The public processes all come out, in order and under their own names, and nothing else does.
+  claim if succeeds { keeps_public_processes(source, result.reduced) }
 
   all_recipes = recipes.of(source)
 
@@ -42,6 +36,9 @@ pub fn fold(source: Model) -> Folded {
 
   var chain = Network.new(source, links), survivors = List<Survivor>(), warnings = List<Warning>()
   for customer, process in source.processes {
+    invariant survivors.map(survivor => Int(survivor.position))
+      == range_list(0, customer).filter(at => not source.processes[at].is_confidential)
+
     if process.is_confidential { continue }
     own = all_recipes[customer]
     purchases = confidential_inputs(source, own)

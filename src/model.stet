@@ -104,6 +104,20 @@ pub fn Model.new(
 // Every string in the model, in the order of its tables, with repeats.
 pub fn Model.labels(self) -> List<Str> { all_labels(@units, @substances, @processes) }
 
+// The positions of the processes that aren't confidential.
+pub spec fn public_positions(source: Model) -> [Int] {
+  range_list(0, source.processes.size).filter(at => not source.processes[at].is_confidential)
+}
+
+pub spec fn keeps_public_processes(source: Model, reduced: Model) -> Bool {
+  reduced.processes.size == public_positions(source).size
+    and every at, position in public_positions(source) {
+      reduced.processes[at].id == source.processes[position].id
+        and reduced.processes[at].name == source.processes[position].name
+        and not reduced.processes[at].is_confidential
+    }
+}
+
 fn all_labels(units: [Unit], substances: [Substance], processes: [Process]) -> List<Str> {
   units.map(unit => unit.name[..])
     + units.map(unit => unit.dimension[..])

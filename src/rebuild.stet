@@ -14,6 +14,7 @@ pub fn model_of(source: Model, survivors: [Survivor]) -> Model {
   claim every at, survivor in survivors {
     result.processes[at].id == source.processes[survivor.position].id
       and result.processes[at].name == source.processes[survivor.position].name
+      and not result.processes[at].is_confidential
   }
 
   var emitted = Set<Size>(), used_units = Set<Size>()
