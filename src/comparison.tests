@@ -37,3 +37,14 @@ test "where a credit cancels a total, the tolerance applies to the amounts that 
   expect compared("emits -100 kg CO2", "emits 1 kg CO2", 0.01)[0].changes[0].difference() == 0.005
   expect compared("emits -100 kg CO2", "emits 3 kg CO2", 0.01) fails Drift { .. }
 }
+
+test "every public product is compared, on each of its substances" {
+  lines = "process c kg C\nemits 1 kg CO2\nemits 2 kg CH4\n"
+  products = compared(lines, "emits 100 kg CO2\n" + lines, 0.0)
+  expect products.map(product => (product.position, product.changes.size)) == [(1, 1), (2, 2)]
+  expect compared(lines, "emits 100 kg CO2\n" + lines.replace("1 kg", "3 kg"), 0.5) fails Drift {
+    process: "c",
+    substance: "CO2",
+    ..,
+  }
+}

@@ -42,6 +42,8 @@ pub type Model {
         emission.target < @substances.size and emission.unit < @units.size
       })
   }
+  // A name is enough to find a substance, which is how two models' totals are paired.
+  claim @substances.all_distinct(substance => substance.name)
 
 pub type Invalid =
   | bad_label
@@ -127,6 +129,8 @@ fn all_labels(units: [Unit], substances: [Substance], processes: [Process]) -> L
 }
 
 fn check_unique(what: Str, names: [Str]) fails Invalid {
+  claim succeeds == names.all_distinct(name => name)
+
   var seen = Set<Text>()
   for name in names {
     if not seen.add(name) { fail :duplicate(what, name) }

@@ -16,9 +16,19 @@ pub TooLarge is Shown {
   fn text(self) -> Text { "the amounts for {@process} are too large to work with" }
 }
 
+// Whether each total is of a different substance, and each of those is below `end`.
+pub spec fn is_in_order(footprint: [Total], end: Int) -> Bool {
+  every j, total in footprint {
+    total.substance < end and every i in 0..j { footprint[i].substance < total.substance }
+  }
+}
+
 // Returns a footprint for each process.
 pub fn of(source: Model) -> List<Footprint> {
   claim if succeeds { result.size == source.processes.size }
+  claim if succeeds {
+    every footprint in result { is_in_order(footprint, source.substances.size) }
+  }
 
   var customers = List.filled_by(source.processes.size, _ => List<Term>())
   var emitters = List.filled_by(source.substances.size, _ => List<Term>())
@@ -35,11 +45,17 @@ pub fn of(source: Model) -> List<Footprint> {
   var chain = Network.new(source, customers)
   var footprints = List.filled_by(source.processes.size, _ => List<Total>())
   for substance, terms in emitters {
+    invariant every footprint in footprints { is_in_order(footprint, substance) }
+
     // A network only spreads positive amounts, so the credits go through it separately. A NaN from
     // an overflow passes this filter, so that it's caught below.
     for sign in [1.0, -1.0] {
+      invariant every footprint in footprints { is_in_order(footprint, substance + 1) }
+
       seeds = terms.filter(term => term.amount.sign() != -sign)
       for share in chain.spread(seeds.map(seed => Term { ..seed, amount: seed.amount.abs() })) {
+        invariant every footprint in footprints { is_in_order(footprint, substance + 1) }
+
         add_share(edit footprints[share.target], substance, sign * share.amount)
       }
     }
@@ -55,6 +71,8 @@ pub fn of(source: Model) -> List<Footprint> {
 }
 
 fn add_share(edit footprint: Footprint, substance: Size, amount: F64) {
+  claim if is_in_order(old footprint, substance + 1) { is_in_order(footprint, substance + 1) }
+
   if edit footprint.last() is some(total) and total.substance == substance {
     total.net += amount
     total.gross += amount.abs()
