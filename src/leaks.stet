@@ -17,16 +17,101 @@ pub Leak is Shown {
   }
 }
 
+// Whether `secret` is somewhere in `text`, other than as part of a longer number.
+pub spec fn mentions(text: [u8], secret: [u8]) -> Bool {
+  secret.size > 0 and any at in 0..text.size { is_mentioned_at(text, secret, at) }
+}
+
+spec fn is_mentioned_at(text: [u8], secret: [u8], at: Int) -> Bool {
+  appears_at(text, secret, at)
+    and not is_between_digits(text, at)
+    and not is_between_digits(text, at + secret.size)
+}
+
+spec fn is_between_digits(text: [u8], at: Int) -> Bool {
+  0 < at < text.size and '0' <= text[at - 1] <= '9' and '0' <= text[at] <= '9'
+}
+
+// This goes through the tables itself, so that it doesn't depend on `Model.labels`.
+pub spec fn is_named_in(reduced: Model, secret: Str) -> Bool {
+  (any unit in reduced.units {
+    mentions(unit.name, secret) or mentions(unit.dimension, secret)
+  })
+    or (any substance in reduced.substances { mentions(substance.name, secret) })
+    or (any process in reduced.processes {
+      mentions(process.id, secret) or mentions(process.name, secret)
+    })
+}
+
+pub spec fn names_no_removed_process(source: Model, reduced: Model) -> Bool {
+  every process in source.processes {
+    if process.is_confidential {
+      not is_named_in(reduced, process.id) and not is_named_in(reduced, process.name)
+    }
+  }
+}
+
 pub fn check(source: Model, reduced: Model) fails Leak {
+  claim if succeeds { names_no_removed_process(source, reduced) }
+
+  // Nor is one there in another spelling. What `loose_spelling` ignores is only tested.
+  claim if succeeds {
+    every process in source.processes {
+      if process.is_confidential {
+        every label in reduced.labels() {
+          not mentions(loose_spelling(label), loose_spelling(process.id))
+            and not mentions(loose_spelling(label), loose_spelling(process.name))
+        }
+      }
+    }
+  }
+
+  // It never makes a leak up.
+  claim if fails :found(secret, label) {
+    (any process in source.processes {
+      process.is_confidential and (process.id == secret or process.name == secret)
+    })
+      and (any other in reduced.labels() { other == label })
+      and (mentions(label, secret) or mentions(loose_spelling(label), loose_spelling(secret)))
+  }
+
   removed = source.processes.filter(process => process.is_confidential)
   secrets = removed.map(process => process.id[..]) + removed.map(process => process.name[..])
-  check_labels(secrets, reduced.labels())
+  labels = reduced.labels()
+  prove every process in source.processes {
+    if process.is_confidential {
+      (any secret in secrets { secret == process.id })
+        and (any secret in secrets { secret == process.name })
+    }
+  }
+
+  check_labels(secrets, labels)
+  prove every secret in secrets { not is_named_in(reduced, secret) }
 }
 
 // The exact search comes first, so that it doesn't depend on what the loose spelling drops.
 fn check_labels(secrets: [Str], labels: [Str]) fails Leak {
-  search(secrets, labels, text => copy text)
-  search(secrets, labels, loose_spelling)
+  claim if succeeds {
+    every label in labels {
+      every secret in secrets { not mentions(label, secret) }
+    }
+  }
+
+  claim if succeeds {
+    every label in labels {
+      every secret in secrets { not mentions(loose_spelling(label), loose_spelling(secret)) }
+    }
+  }
+
+  claim if fails :found(secret, label) {
+    (any other in secrets { other == secret })
+      and (any other in labels { other == label })
+      and (mentions(label, secret) or mentions(loose_spelling(label), loose_spelling(secret)))
+  }
+
+  found = search(secrets.map(secret => copy secret), labels.map(label => copy label))
+    else search(secrets.map(loose_spelling), labels.map(loose_spelling))
+  if found is some((secret, label)) { fail :found(secrets[secret], labels[label]) }
 }
 
 // Ignores case and accents, and whether words are joined by spaces, hyphens or underscores.
@@ -35,25 +120,102 @@ fn loose_spelling(text: Str) -> Text {
   unicode.words(folded.replace("-", " ").replace("_", " ")).join(" ")
 }
 
-fn search(secrets: [Str], labels: [Str], spell: fn(Str) -> Text) fails Leak {
-  spelled = secrets.map(secret => (secret, spell(secret))).filter(pair => not pair.1.is_empty())
-  if spelled.is_empty() { return }
-  searcher = multi_search.compile(
-    spelled.map(pair => pair.1.bytes),
-    :overlapping,
-    ignore_case: false,
-  ) else fail :too_many_secrets
-
-  for label in labels {
-    text = spell(label)
-    var found: Int? = none
-    searcher.each_end(text, (end, index) => {
-      start = end - spelled[index].1.size
-      if not splits_number(text, start) and not splits_number(text, end) { found = index }
-    })
-
-    if found is some(index) { fail :found(spelled[index].0, label) }
+// Returns the positions of a secret and of a label that mentions it, if there are any.
+fn search(secrets: [Text], labels: [Text]) -> (Size, Size)? fails Leak {
+  claim if succeeds and result is none {
+    every label in labels {
+      every secret in secrets { not mentions(label, secret) }
+    }
   }
+
+  claim if succeeds and result is some((secret, label)) {
+    secret < secrets.size and label < labels.size and mentions(labels[label], secrets[secret])
+  }
+
+  claim if fails { fails :too_many_secrets }
+
+  needles = secrets.map(secret => secret.bytes).filter(needle => not needle.is_empty())
+  if needles.is_empty() { return none }
+
+  // The library is proved to miss no match of the kind `longest`, but not of `overlapping`.
+  searcher = multi_search.compile(needles, :longest, ignore_case: false) else fail :too_many_secrets
+  known: Set<List<u8>> = Set.of(secrets.map(secret => copy secret.bytes))
+  prove every secret in secrets { known.has(secret.bytes) }
+
+  for position, label in labels {
+    invariant every done in labels[..position] {
+      every secret in secrets { not mentions(done, secret) }
+    }
+
+    text = label.bytes
+    var from = 0
+    while searcher.find(text, from) is some(longest) {
+      invariant 0 <= from <= text.size
+      invariant every secret in secrets { is_absent_before(text, secret, from) }
+
+      prove every secret in secrets {
+        every at in from..longest.start { secret.size == 0 or not appears_at(text, secret, at) }
+      }
+
+      prove every secret in secrets {
+        if appears_at(text, secret, longest.start) { longest.start + secret.size <= longest.end }
+      }
+
+      if mention_end(text, longest.start, longest.end, known) is some(end) {
+        secret = secrets.find_where(each => each.bytes == text[longest.start..end])
+          else panic("only secrets are known")
+        prove is_mentioned_at(text, secrets[secret], longest.start)
+        return (secret, position)
+      }
+
+      prove every secret in secrets {
+        secret.size == 0 or not is_mentioned_at(text, secret, longest.start)
+      } by {
+        if secret.size > 0 and appears_at(text, secret, longest.start) {
+          prove text[longest.start..longest.start + secret.size] == secret.bytes
+          prove known.has(text[longest.start..longest.start + secret.size])
+        }
+      }
+
+      from = longest.start + 1
+    }
+
+    prove every secret in secrets {
+      every at in from..text.size { secret.size == 0 or not appears_at(text, secret, at) }
+    }
+
+    prove every secret in secrets { not mentions(text, secret) }
+  }
+
+  none
+}
+
+spec fn is_absent_before(text: [u8], secret: [u8], end: Int) -> Bool {
+  secret.size == 0 or every at in 0..end { not is_mentioned_at(text, secret, at) }
+}
+
+// Where the longest secret that starts here ends inside a number, a shorter one may still count.
+fn mention_end(text: [u8], start: Size, last_end: Size, secrets: Set<List<u8>>) -> Size? {
+  require start <= last_end <= text.size
+
+  claim if result is some(end) {
+    start < end <= last_end
+      and not is_between_digits(text, start)
+      and not is_between_digits(text, end)
+  }
+
+  claim if result is none and not is_between_digits(text, start) {
+    every end in start + 1..last_end + 1 {
+      is_between_digits(text, end) or not secrets.has(text[start..end])
+    }
+  }
+
+  if splits_number(text, start) { return none }
+  for end in reverse start + 1..last_end + 1 {
+    if not splits_number(text, end) and secrets.has(text[start..end]) { return end }
+  }
+
+  none
 }
 
 // Plant 12 doesn't mention Plant 1. Without this, no model with numbered processes could be shared.

@@ -1,6 +1,6 @@
 import ./listing
 
-fn mentions(label: Str, secret: Str) -> Bool {
+fn is_found(label: Str, secret: Str) -> Bool {
   check_labels([secret], [label]) catch :found(_, _) { return true }
   false
 }
@@ -13,25 +13,73 @@ test "a name is found however it's written" {
     "Mu\u{308}ller\u{a0} Stahl",
     "Ｍüller Stahl",
   )
-  expect mentions(label, "Müller Stahl")
-  expect not mentions("Stahl", "Müller Stahl")
+  expect is_found(label, "Müller Stahl")
+  expect not is_found("Stahl", "Müller Stahl")
 }
 
 test "a longer number isn't a mention, and doesn't hide one" {
-  expect not mentions("p12", "p1") and not mentions("217", "17")
-  expect mentions("p12 and p1", "p1") and mentions("p1a", "p1")
+  expect not is_found("p12", "p1") and not is_found("217", "17")
+  expect is_found("p12 and p1", "p1") and is_found("p1a", "p1")
   expect check_labels(["p1", "p12"], ["p12"]) fails :found("p12", "p12")
+  expect check_labels(["p1a2", "p1"], ["p1a23"]) fails :found("p1", "p1a23")
+  expect check_labels(["p1a2", "a"], ["p1a23"]) fails :found("a", "p1a23")
 }
 
 test "a name that has no loose spelling is still found" {
-  expect mentions("a--b", "--") and not mentions("a b", "--")
+  expect is_found("a--b", "--") and not is_found("a b", "--")
 }
 
 test "a name is found whatever is around it" (before: Text, secret: Text, after: Text) {
   if secret.is_empty() { return }
   joins_number = (before.bytes.last()?.is_digit() == true and secret[0].is_digit())
     or (after.bytes.first()?.is_digit() == true and secret[secret.size - 1].is_digit())
-  expect joins_number or mentions(before + secret + after, secret)
+  expect joins_number or is_found(before + secret + after, secret)
+}
+
+// With so few letters and digits, names often overlap.
+table Piece | text: Str | loose: Str {
+  a         | "a"       | "a"
+  capital_a | "Á"       | "a"
+  b         | "b"       | "b"
+  one       | "1"       | "1"
+  wide_one  | "１"      | "1"
+  two       | "2"       | "2"
+}
+
+type Name = List<Piece> where 1 <= it.size <= 5
+
+fn plainly_mentions(label: Str, secret: Str) -> Bool {
+  label.bytes.size >= secret.size
+    and List.filled_by(label.size - secret.size + 1, at => at).any(at => {
+      (before, after) = (label.bytes[..at], label.bytes[at + secret.size..])
+      label.bytes[at..].starts_with(secret)
+        and not (before.last()?.is_digit() == true and secret[0].is_digit())
+        and not (after.first()?.is_digit() == true and secret[secret.size - 1].is_digit())
+    })
+}
+
+test "the search agrees with a plain one" (secrets: [Name], first: Name, second: Name) {
+  label = first + second
+  expected = secrets.any(secret => {
+    plainly_mentions(
+      label.map(piece => piece.text).join(""),
+      secret.map(piece => piece.text).join(""),
+    )
+      or plainly_mentions(
+        label.map(piece => piece.loose).join(""),
+        secret.map(piece => piece.loose).join(""),
+      )
+  })
+
+  texts = secrets.map(secret => secret.map(piece => piece.text).join(""))
+  var was_found = false
+  check_labels(texts.map(text => text[..]), [
+    label.map(piece => piece.text).join(""),
+  ]) catch :found(_, _) {
+    was_found = true
+  }
+
+  expect was_found == expected
 }
 
 test "every kind of string is searched, for both the name and the identifier" {

@@ -61,12 +61,32 @@ fn fold(input: Path, output: Path, tolerance: Tolerance) {
     }
   }
 
+  // What those checks come to: the saved bytes hold the input's public products and no others, with
+  // their totals, and none of that model's strings names a removed process.
+  claim before io.save(_, bytes, _) {
+    any read_model(path) returned original {
+      any model_file.decode(read_back) returned written {
+        path == input
+          and read_back == bytes
+          and model.keeps_public_processes(original, written)
+          and comparison.keeps_every_total(
+            original,
+            totals.of(original),
+            written,
+            totals.of(written),
+            tolerance,
+          )
+          and leaks.names_no_removed_process(original, written)
+      }
+    }
+  }
+
   // What's saved is a fold of the input, and standard error has taken each of that fold's warnings.
   claim before io.save(_, bytes, _) {
     any read_model(path) returned original {
-      any folding.fold(model) returned outcome {
+      any folding.fold(unfolded) returned outcome {
         path == input
-          and identical(model, original)
+          and identical(unfolded, original)
           and bytes == model_file.encode(outcome.reduced)
           and every warning in outcome.warnings {
             any Stderr.write(line) returned :done {

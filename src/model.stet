@@ -104,7 +104,13 @@ pub fn Model.new(
 }
 
 // Every string in the model, in the order of its tables, with repeats.
-pub fn Model.labels(self) -> List<Str> { all_labels(@units, @substances, @processes) }
+pub fn Model.labels(self) -> List<Str> {
+  claim every unit in @units { result.has(unit.name) and result.has(unit.dimension) }
+  claim every substance in @substances { result.has(substance.name) }
+  claim every process in @processes { result.has(process.id) and result.has(process.name) }
+
+  all_labels(@units, @substances, @processes)
+}
 
 // The positions of the processes that aren't confidential.
 pub spec fn public_positions(source: Model) -> [Int] {
