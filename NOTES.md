@@ -1,7 +1,7 @@
 # Notes
 
 ## Open questions about the spec
-1. **What is "just one confidential supplier"?** A supplier is taken to be one confidential process, since the file doesn't say who owns what. A figure gets a warning if only one confidential recipe lists it, and also if all of it reaches the customer through one direct supplier, whose footprint it then gives away. A figure to which one supplier gives 99% and another 1% gets none. Should it?
+1. **What is "just one confidential supplier"?** A supplier is taken to be one confidential process, since the file doesn't say who owns what. A figure gets a warning if only one confidential recipe lists it, and also if all of it reaches the customer through one direct supplier, whose footprint it then gives away. A figure to which one supplier gives 99% and another 1% gets none. Should it? Nor does one that's a single direct supplier's footprint only because another's comes to nothing, where the two share a confidential supplier that adds to it. Finding those would take a solve for each direct supplier.
 2. **When does a name "survive"?** Here, whenever any string of the new file contains it, even inside a longer word, so a confidential `oil` clashes with a public `Boiler`. That errs toward refusing. The command never rewords a public name by itself.
 3. **May a process consume a negative amount,** as some models do for a by-product? Here it may not. A credit is written as a negative emission.
 
@@ -16,7 +16,7 @@
 ## Other rules
 - The search for names ignores case, accents, and whether words are joined by spaces, hyphens or underscores. A longer number isn't a match, so `p12` may stay when `p1` goes. Only strings are searched, since a very short identifier may appear in a number's bytes by chance.
 - The search's tables may take 4 GB, which is enough for several hundred thousand confidential processes. With more, the fold is refused.
-- A customer's own share of a figure doesn't count as a second supplier, and nor does an amount of zero.
+- A customer's own share of a figure doesn't count as a second supplier, and nor does an amount of zero. Nor do other suppliers whose shares together come to no more than 1e-12 of all that the suppliers add to the figure, with credits counted as emissions, as when they cancel out.
 - In the reduced model, each amount is in the unit of its product or substance, repeats are added up, zeros are dropped and lists are in table order. That goes for untouched processes too, so that they look no different.
 - Units and substances that the reduced model doesn't use are dropped.
 - A loop that passed through a confidential process may leave a product consuming some of itself.

@@ -5,11 +5,15 @@ import ./recipes { Term }
 // confidential suppliers, or through more than one.
 pub type Route = through(Size) | several
 
-// What one confidential supplier's recipe adds to one of a customer's figures.
-pub data Contribution { target: Size, amount: F64, supplier: Size, route: Route }
+// What one confidential supplier's recipe adds to one of a customer's figures. `gross` is the same
+// with that recipe's credits counted as emissions.
+pub data Contribution { target: Size, amount: F64, gross: F64, supplier: Size, route: Route }
+
+// Less than this share of the amounts that were added may be just rounding error, and hides nobody.
+const max_residue = 1e-12
 
 pub type Exposure =
-  | only_from(Size)     // No other confidential recipe adds to the figure.
+  | only_from(Size)     // The other confidential recipes add nothing to the figure.
   | only_through(Size)  // Several do, but the sum is still this one direct supplier's footprint.
 
 // Takes the contributions to one figure. The customer's own share doesn't hide a supplier's, since
@@ -41,6 +45,26 @@ pub fn of(parts: [Contribution]) -> Exposure? {
   none
 }
 
+// Finds a supplier that stands alone because what the others add cancels out, or is lost in the
+// rounding. Each supplier has at most one of the contributions.
+fn despite_others(parts: [Contribution]) -> Exposure? {
+  total = parts.sum(part => part.amount)
+  residue = parts.sum(part => part.gross * max_residue)
+  closest = try parts.min_by(part => (total - part.amount).abs())
+  if (total - closest.amount).abs() <= residue { return :only_from(closest.supplier) }
+
+  var footprints = Map<Size, F64>()
+  for part in parts {
+    if part.route is :through(supplier) { footprints.get_or_insert(supplier, 0.0) += part.amount }
+  }
+
+  for supplier, footprint in footprints {
+    if (total - footprint).abs() <= residue { return :only_through(supplier) }
+  }
+
+  none
+}
+
 // Takes the contributions to one of a customer's lists, and returns the exposed figures' targets.
 pub fn exposed_figures(contributions: [Contribution]) -> List<(Size, Exposure)> {
   // A contribution of nothing mustn't pass for a second supplier.
@@ -49,7 +73,9 @@ pub fn exposed_figures(contributions: [Contribution]) -> List<(Size, Exposure)> 
 
   var exposed = List<(Size, Exposure)>()
   for figure in parts.chunks_by(part => part.target) {
-    if of(figure) is some(exposure) { exposed.push((figure[0].target, exposure)) }
+    if (of(figure) else despite_others(figure)) is some(exposure) {
+      exposed.push((figure[0].target, exposure))
+    }
   }
 
   exposed

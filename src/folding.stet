@@ -34,6 +34,14 @@ pub fn fold(source: Model) -> Folded {
     }
   })
 
+  gross_emissions = source.processes.map(process => {
+    if process.is_confidential {
+      recipes.gross_emissions(source, process)
+    } else {
+      Map<Size, F64>()
+    }
+  })
+
   var chain = Network.new(source, links), survivors = List<Survivor>(), warnings = List<Warning>()
   for customer, process in source.processes {
     invariant survivors.map(survivor => Int(survivor.position))
@@ -48,8 +56,11 @@ pub fn fold(source: Model) -> Folded {
     for demand in chain.spread(purchases) {
       recipe = all_recipes[demand.target]
       route = routes.get(demand.target) else panic("demand only goes where the links lead")
-      inputs.extend(contributions(public_inputs(source, recipe), demand, route))
-      emissions.extend(contributions(recipe.emissions, demand, route))
+      inputs.extend(
+        contributions(public_inputs(source, recipe), demand, route, term => term.amount)
+      )
+      gross = gross_emissions[demand.target]
+      emissions.extend(contributions(recipe.emissions, demand, route, term => gross[term.target]))
     }
 
     recipe = Recipe {
@@ -80,10 +91,16 @@ fn public_inputs(source: Model, recipe: Recipe) -> List<Term> {
   recipe.inputs.filter(input => not source.processes[input.target].is_confidential)
 }
 
-fn contributions(terms: [Term], demand: Term, route: Route) -> List<Contribution> {
+fn contributions(
+  terms: [Term],
+  demand: Term,
+  route: Route,
+  gross_of: fn(Term) -> F64,
+) -> List<Contribution> {
   terms.map(term => {
     amount = term.amount * demand.amount
-    Contribution { target: term.target, amount, supplier: demand.target, route }
+    gross = gross_of(term) * demand.amount
+    Contribution { target: term.target, amount, gross, supplier: demand.target, route }
   })
 }
 

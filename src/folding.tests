@@ -135,6 +135,30 @@ test "nothing else hides a supplier" {
     == [:only_from(1)]
 }
 
+test "what rounding leaves of lines that cancel isn't a second supplier" {
+  own = "emits {each(1.2345, 1.2345e-9, -1.2345)} kg CO2"
+  lines = each(
+    "emits 0.1 kg CO2\nemits 0.2 kg CO2\nemits -0.3 kg CO2",
+    "emits 1000000.1 kg CO2\nemits 0.2 kg CO2\nemits -1000000.3 kg CO2",
+  )
+  expect causes(buys_both, own, lines, "") == [:only_from(1)]
+  expect causes(buys_both, lines, own, "") == [:only_from(2)]
+  expect causes(buys_both, emits + "uses 1 kg c", lines, "emits 5 kg CO2") == [:only_through(1)]
+  expect causes(buys_both, lines, "", "") == [:only_from(1)]
+}
+
+test "a supplier whose emissions are all offset upstream hides nobody" {
+  offset = "emits 0.3 kg CO2\nuses 3 kg c"
+  expect causes(buys_both, "emits 1.2345 kg CO2", offset, "emits -0.1 kg CO2") == [:only_from(1)]
+  expect causes(buys_both, "emits 1.2345 kg CO2", offset, "emits -0.09 kg CO2").is_empty()
+}
+
+test "a share that's lost in the rounding hides nobody" {
+  expect causes(buys_both, emits, "emits {each(1e-30, 1e-13)} kg CO2", "") == [:only_from(1)]
+  expect causes(buys_both, emits, "emits 1e-11 kg CO2", "").is_empty()
+  expect causes(buys_both, "uses 1 kg customer", "uses 1e-30 kg customer", "") == [:only_from(1)]
+}
+
 test "a supplier is exposed even if it's reached by two routes" {
   expect causes(buys_both, "uses 1 kg c", "uses 1 kg c", emits) == [:only_from(3)]
 }
@@ -145,53 +169,116 @@ test "a sole direct supplier is exposed even if it has suppliers of its own" {
 
 // The confidential processes that a purchase from `start` reaches.
 fn upstream(source: Model, start: Size) -> List<Size> {
-  var reached: List<Size> = [start]
-  for _ in source.processes {
-    for process in copy reached {
-      for input in source.processes[process].inputs {
-        if input.amount > 0.0 and source.processes[input.target].is_confidential {
-          reached.push_unique(input.target)
-        }
+  var reached: List<Size> = [start], done = 0
+  while done < reached.size {
+    for input in source.processes[reached[done]].inputs {
+      if input.amount > 0.0 and source.processes[input.target].is_confidential {
+        reached.push_unique(input.target)
       }
     }
+
+    done += 1
   }
 
   reached
 }
 
-fn lists(process: Process, figure: Figure) -> Bool {
-  match figure {
-    :input(target) => process.inputs.any(each => each.target == target and each.amount != 0.0)
-    :emission(target) => process.emissions.any(each => each.target == target and each.amount != 0.0)
+// How many units of each confidential product the customer needs, found one tier at a time.
+fn plain_demand(source: Model, customer: Size) -> List<F64> {
+  var demand = List.filled(source.processes.size, 0.0)
+  for _ in 0..150 {
+    var next = List.filled(source.processes.size, 0.0)
+    for at, process in source.processes {
+      made = if at == customer { 1.0 } else { demand[at] }
+      for input in process.inputs {
+        supplier = source.processes[input.target]
+        if not supplier.is_confidential { continue }
+        next[input.target] += made * input.amount * source.units[input.unit].scale
+          / source.units[supplier.unit].scale
+      }
+    }
+
+    demand = next
   }
+
+  demand
 }
 
-test "the warnings are those that a plain search finds" (seed: u64) {
-  source = samples.random_model(seed)
+// The amounts other than zero that a process lists for a figure, in units whose scale is 1.
+fn lines_for(source: Model, process: Size, figure: Figure) -> List<F64> {
+  lines = match figure {
+    :input(target) => source.processes[process].inputs.filter(line => line.target == target)
+    :emission(target) => source.processes[process].emissions.filter(line => line.target == target)
+  }
+
+  lines.filter(line => line.amount != 0.0).map(line => line.amount * source.units[line.unit].scale)
+}
+
+// A confidential process that adds to a figure, and the direct suppliers that lead to it.
+data Origin { process: Size, net: F64, gross: F64, direct: List<Size> }
+
+fn plain_cause(origins: [Origin], residue_share: F64) -> Exposure? {
+  if origins is [only] { return :only_from(only.process) }
+  direct = Set.of(origins.flat_map(origin => copy origin.direct)).keys()
+  if direct is [only] { return :only_through(only) }
+
+  residue = residue_share * origins.sum(origin => origin.gross)
+  for origin in origins {
+    others = origins.sum(other => if other.process == origin.process { 0.0 } else { other.net })
+    if others.abs() <= residue { return :only_from(origin.process) }
+  }
+
+  for supplier in direct {
+    others = origins.sum(other => if other.direct == [supplier] { 0.0 } else { other.net })
+    if others.abs() <= residue { return :only_through(supplier) }
+  }
+
+  none
+}
+
+fn expect_plain_warnings(source: Model) {
   positions: List<Size> = List.filled_by(source.processes.size, at => at)
   public = positions.filter(at => not source.processes[at].is_confidential)
-  figures = public.map(at => Figure.input(at)) + [0, 1, 2].map(at => Figure.emission(at))
+  figures = public.map(at => Figure.input(at))
+    + List.filled_by(source.substances.size, at => Figure.emission(at))
+  warnings = fold(source).warnings
 
   var expected = List<Warning>()
   for customer in public {
+    direct = positions.filter(
+      at => not public.has(at) and not lines_for(source, customer, :input(at)).is_empty()
+    )
+    reached = direct.map(first => (first, upstream(source, first)))
+    demand = plain_demand(source, customer)
     for figure in figures {
-      direct = positions.filter(at => {
-        not public.has(at)
-          and lists(source.processes[customer], :input(at))
-          and upstream(source, at).any(other => lists(source.processes[other], figure))
+      origins = positions.filter_map(process => {
+        lines = lines_for(source, process, figure)
+        if lines.is_empty() { return none }
+        leading = reached.filter(pair => pair.1.has(process)).map(pair => pair.0)
+        if leading.is_empty() { return none }
+        net = demand[process] * lines.sum()
+        some(Origin {
+          process,
+          net,
+          gross: demand[process] * lines.sum(line => line.abs()),
+          direct: leading,
+        })
       })
 
-      origins = positions.filter(at => {
-        lists(source.processes[at], figure) and direct.any(first => upstream(source, first).has(at))
-      })
-
-      if origins is [supplier] {
-        expected.push(Warning { customer, figure, cause: :only_from(supplier) })
-      } else if direct is [supplier] {
-        expected.push(Warning { customer, figure, cause: :only_through(supplier) })
+      // Right at the limit of 1e-12, rounding decides which side a share falls on.
+      found =
+        warnings.first_where(each => each.customer == customer and each.figure == figure)?.cause
+      just_below = plain_cause(origins, 0.99e-12)
+      if (if found == just_below { just_below } else { plain_cause(origins, 1.01e-12) })
+          is some(cause) {
+        expected.push(Warning { customer, figure, cause })
       }
     }
   }
 
-  expect fold(source).warnings == expected
+  expect warnings == expected
+}
+
+test "the warnings are those that a plain search finds" (seed: u64) {
+  expect_plain_warnings(samples.random_model(seed))
 }

@@ -57,6 +57,19 @@ pub fn of(source: Model) -> List<Recipe> fails IncompatibleUnits {
   recipes
 }
 
+// For each substance that a process lists, the sum of its lines with credits counted as emissions.
+// That's what the rounding error in the recipe's amount depends on.
+pub fn gross_emissions(source: Model, process: Process) -> Map<Size, F64> {
+  var sums = Map<Size, F64>()
+  for emission in process.emissions {
+    substance = source.substances[emission.target]
+    term = convert(emission, source.units, substance.unit, process.id, substance.name)
+    sums.get_or_insert(term.target, 0.0) += term.amount.abs()
+  }
+
+  sums
+}
+
 // `process` and `target` are names for the message.
 fn convert(exchange: Exchange, units: [Unit], to: Size, process: Str, target: Str) -> Term {
   given = units[exchange.unit]
