@@ -1,4 +1,6 @@
 // Finds the folded figures that give away something about a single confidential supplier.
+part exposure_proofs
+
 import ./recipes { Term }
 
 // How a customer's demand reaches a confidential process: all through one of its direct
@@ -65,14 +67,63 @@ fn despite_others(parts: [Contribution]) -> Exposure? {
   none
 }
 
+// Whether `part` adds to its figure, and all else that does has its supplier, or its direct
+// supplier.
+pub spec fn stands_alone(part: Contribution, all: [Contribution]) -> Bool {
+  part.amount != 0.0
+    and ((every other in all {
+      other.target != part.target or other.amount == 0.0 or other.supplier == part.supplier
+    })
+      or (part.route is :through(_) and every other in all {
+        other.target != part.target or other.amount == 0.0 or other.route == part.route
+      }))
+}
+
 // Takes the contributions to one of a customer's lists, and returns the exposed figures' targets.
 pub fn exposed_figures(contributions: [Contribution]) -> List<(Size, Exposure)> {
+  // No figure is missed whose contributions all come from one supplier, or all through one.
+  claim every part in contributions {
+    if stands_alone(part, contributions) {
+      any found in result { found.0 == part.target }
+    }
+  }
+
   // A contribution of nothing mustn't pass for a second supplier.
   var parts = contributions.filter(part => part.amount != 0.0)
   parts.sort_by_int(part => part.target)
 
   var exposed = List<(Size, Exposure)>()
-  for figure in parts.chunks_by(part => part.target) {
+  figures = parts.chunks_by(part => part.target)
+  prove every part in contributions {
+    if part.amount != 0.0 {
+      any other in parts { identical(other, part) }
+    }
+  }
+
+  proof every_part_has_a_figure(parts)
+  for at, figure in figures {
+    invariant every done in figures[..at] {
+      every part in contributions {
+        if done.size > 0 and done[0].target == part.target and stands_alone(part, contributions) {
+          any found in exposed { found.0 == part.target }
+        }
+      }
+    }
+
+    prove every part in figure {
+      part.target == figure[0].target
+        and part.amount != 0.0
+        and any other in contributions { identical(other, part) }
+    }
+
+    prove every part in contributions {
+      if figure[0].target == part.target and stands_alone(part, contributions) {
+        of(figure) is not none
+      }
+    } by {
+      lone_part_is_exposed(part, figure, contributions)
+    }
+
     if (of(figure) else despite_others(figure)) is some(exposure) {
       exposed.push((figure[0].target, exposure))
     }
