@@ -71,8 +71,7 @@ test "a figure that overflows is refused" {
   expect reduced_listing(header + text) fails TooLarge { process: "a" }
 }
 
-test "the products that remain keep their totals" (seed: u64) {
-  source = samples.random_model(seed)
+fn expect_plain_totals(source: Model) {
   reduced = fold(source).reduced
   kept = List
     .filled_by(source.processes.size, at => at)
@@ -85,6 +84,57 @@ test "the products that remain keep their totals" (seed: u64) {
     after = samples.plain_totals(reduced, substance.name, amount => amount)
     for at, original in kept {
       expect (after[at] - before[original]).abs() <= 1e-12 * gross[original]
+    }
+  }
+}
+
+test "the products that remain keep their totals" (seed: u64) {
+  expect_plain_totals(samples.random_model(seed))
+}
+
+test "everything keeps its unit, and each figure is in the unit of what it measures" (seed: u64) {
+  source = samples.random_model(seed)
+  reduced = fold(source).reduced
+  for substance in reduced.substances {
+    original = source.substances.first_where(each => each.name == substance.name)
+      else panic("a new substance")
+    expect reduced.units[substance.unit] == source.units[original.unit]
+  }
+
+  for process in reduced.processes {
+    original =
+      source.processes.first_where(each => each.id == process.id) else panic("a new process")
+    expect reduced.units[process.unit] == source.units[original.unit]
+    expect process.inputs.all(input => input.unit == reduced.processes[input.target].unit)
+    expect process.emissions.all(
+      emission => emission.unit == reduced.substances[emission.target].unit
+    )
+  }
+
+  for at in 0..reduced.units.size {
+    expect reduced.processes.any(each => each.unit == at)
+      or reduced.substances.any(each => each.unit == at)
+  }
+}
+
+test "one line in a unit of another dimension is refused, wherever it is" (seed: u64) {
+  source = samples.random_model(seed)
+  for at, process in source.processes {
+    for line in 0..process.inputs.size + process.emissions.size {
+      var processes = copy source.processes
+      edit lists = processes[at]
+      edit exchange = if line < process.inputs.size {
+        lists.inputs[line]
+      } else {
+        lists.emissions[line - process.inputs.size]
+      }
+
+      dimension = source.units[exchange.unit].dimension
+      exchange.unit =
+        source.units.find_where(unit => unit.dimension != dimension) else panic("there are three")
+      expect fold(
+        Model.new(source.units, source.substances, processes)
+      ) fails recipes.IncompatibleUnits { process: id, .. } and id == process.id
     }
   }
 }

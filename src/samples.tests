@@ -1,51 +1,85 @@
 // Random models, and a plain way to work out their totals, for the tests of several modules.
-import random
+import random { Rng }
 import ./model { Exchange, Model, Process, Substance, Unit }
 
-// Returns a model with loops, repeats, zeros, credits and mixed units. No process consumes more
-// than 0.75 kg for each kg that it makes, so its loops always settle.
+const units: List<Unit> = [
+  Unit { name: "kg", dimension: "mass", scale: 1.0 },
+  Unit { name: "kWh", dimension: "energy", scale: 3.6 },
+  Unit { name: "g", dimension: "mass", scale: 0.001 },
+  Unit { name: "item", dimension: "count", scale: 1.0 },
+  Unit { name: "MJ", dimension: "energy", scale: 1.0 },
+  Unit { name: "t", dimension: "mass", scale: 1000.0 },
+  Unit { name: "dozen", dimension: "count", scale: 12.0 },
+]
+
+// Any unit that has the same dimension as this one.
+fn unit_like(edit rng: Rng, unit: Size) -> Size {
+  loop {
+    other = rng.below(units.size)
+    if units[other].dimension == units[unit].dimension { return other }
+  }
+}
+
+fn random_substances(edit rng: Rng) -> List<Substance> {
+  ["CO2", "CH4", "SF6"].map(name => Substance { name, unit: rng.below(units.size) })
+}
+
+fn random_process(edit rng: Rng, at: Size, is_confidential: Bool) -> Process {
+  Process { id: "p{at}", name: "Plant {at}", unit: rng.below(units.size), is_confidential }
+}
+
+// `share` is how much the customer uses for each 1 that it makes, both in units whose scale is 1.
+fn add_input(edit rng: Rng, edit processes: [Process], customer: Size, target: Size, share: F64) {
+  unit = unit_like(edit rng, processes[target].unit)
+  amount = share * units[processes[customer].unit].scale / units[unit].scale
+  processes[customer].inputs.push(Exchange { target, amount, unit })
+}
+
+fn random_emission(edit rng: Rng, substances: [Substance], target: Size) -> Exchange {
+  amount = if rng.chance(0.1) { 0.0 } else { 10.0 * rng.float() - 2.0 }
+  Exchange { target, amount, unit: unit_like(edit rng, substances[target].unit) }
+}
+
+// Returns a model with loops, repeats, zeros, credits and units of three dimensions. No process's
+// shares come to more than 0.75, so its loops always settle.
 pub fn random_model(seed: u64, max_processes: Size = 7) -> Model {
   var rng = random.new(seed)
-  units = [
-    Unit { name: "kg", dimension: "mass", scale: 1.0 },
-    Unit { name: "g", dimension: "mass", scale: 0.001 },
-    Unit { name: "t", dimension: "mass", scale: 1000.0 },
-  ]
-  substances = ["CO2", "CH4", "SF6"].map(name => Substance { name, unit: rng.below(3) })
+  substances = random_substances(edit rng)
   count = rng.between(1, max_processes)
-  processes = List.filled_by(count, at => {
-    unit = rng.below(3)
+  var processes = List.filled_by(count, at => {
     is_confidential = rng.chance(0.5)
-    inputs = List.filled_by(rng.below(4), _ => {
-      kilograms = if rng.chance(0.1) { 0.0 } else { 0.25 * rng.float() * units[unit].scale }
-      given = rng.below(3)
-      Exchange { target: rng.below(count), amount: kilograms / units[given].scale, unit: given }
-    })
-
-    emissions = List.filled_by(rng.below(3), _ => {
-      amount = if rng.chance(0.1) { 0.0 } else { 10.0 * rng.float() - 2.0 }
-      Exchange { target: rng.below(3), amount, unit: rng.below(3) }
-    })
-
-    Process { id: "p{at}", name: "Plant {at}", unit, is_confidential, inputs, emissions }
+    random_process(edit rng, at, is_confidential)
   })
 
-  Model.new(copy units, substances, processes) catch e { panic("{e}") }
+  for at in 0..count {
+    for _ in 0..rng.below(4) {
+      share = if rng.chance(0.1) { 0.0 } else { 0.25 * rng.float() }
+      target = rng.below(count)
+      add_input(edit rng, edit processes, at, target, share)
+    }
+
+    for _ in 0..rng.below(3) {
+      target = rng.below(substances.size)
+      processes[at].emissions.push(random_emission(edit rng, substances, target))
+    }
+  }
+
+  Model.new(units, substances, processes) catch e { panic("{e}") }
 }
 
 // What one unit of each product emits of a substance, found by adding one tier of suppliers at a
-// time. It works in kilograms throughout, and shares no code with the program.
+// time. It converts to units whose scale is 1, and shares no code with the program.
 pub fn plain_totals(source: Model, substance: Str, signed: fn(F64) -> F64) -> List<F64> {
-  kilograms = source.units.map(unit => unit.scale)
+  scales = source.units.map(unit => unit.scale)
   var totals = List.filled(source.processes.size, 0.0)
   for _ in 0..150 {
     totals = source.processes.map(process => {
       own = process.emissions
         .filter(emission => source.substances[emission.target].name == substance)
-        .sum(emission => signed(emission.amount) * kilograms[emission.unit])
+        .sum(emission => signed(emission.amount) * scales[emission.unit])
       own + process.inputs.sum(input => {
         supplier = source.processes[input.target]
-        input.amount * kilograms[input.unit] / kilograms[supplier.unit] * totals[input.target]
+        input.amount * scales[input.unit] / scales[supplier.unit] * totals[input.target]
       })
     })
   }

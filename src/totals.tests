@@ -44,8 +44,8 @@ fn expect_plain_totals(source: Model) {
     grosses = samples.plain_totals(source, substance.name, amount => amount.abs())
     for process, footprint in footprints {
       net = footprint.first_where(total => total.substance == at)?.net else 0.0
-      kilograms = net * source.units[substance.unit].scale
-      expect (kilograms - nets[process]).abs() <= 1e-12 * grosses[process]
+      converted = net * source.units[substance.unit].scale
+      expect (converted - nets[process]).abs() <= 1e-12 * grosses[process]
     }
   }
 }
