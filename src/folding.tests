@@ -1,4 +1,5 @@
 import ./listing
+import ./loops
 import ./model { Process }
 import ./model_file
 import ./samples
@@ -235,8 +236,7 @@ fn upstream(source: Model, start: Size) -> List<Size> {
 
 // How many units of each confidential product the customer needs, found one tier at a time.
 fn plain_demand(source: Model, customer: Size) -> List<F64> {
-  var demand = List.filled(source.processes.size, 0.0)
-  for _ in 0..150 {
+  samples.settled(source.processes.size, demand => {
     var next = List.filled(source.processes.size, 0.0)
     for at, process in source.processes {
       made = if at == customer { 1.0 } else { demand[at] }
@@ -248,10 +248,8 @@ fn plain_demand(source: Model, customer: Size) -> List<F64> {
       }
     }
 
-    demand = next
-  }
-
-  demand
+    next
+  })
 }
 
 // The amounts other than zero that a process lists for a figure, in units whose scale is 1.
@@ -331,4 +329,22 @@ fn expect_plain_warnings(source: Model) {
 
 test "the warnings are those that a plain search finds" (seed: u64) {
   expect_plain_warnings(samples.random_model(seed))
+}
+
+// A loop this large is solved by following its links, unless it's slow to settle.
+test "a large loop of confidential processes gets the plain figures and warnings" (seed: u64) {
+  (gain, is_followed) = each((0.75, true), (0.985, false))
+  size = 65 + Int(seed % 30)
+  source = samples.model_with_loop(seed, size, gain)
+  links = recipes.of(source)[..size].map(recipe => confidential_inputs(source, recipe))
+  expect (loops.Loop.new(links) is :followed(_)) == is_followed
+
+  expect_plain_totals(source)
+  expect_plain_warnings(source)
+}
+
+test "a model with many loops gets the plain figures and warnings" {
+  source = samples.random_model(each(1, 2, 3, 4), max_processes: 200)
+  expect_plain_totals(source)
+  expect_plain_warnings(source)
 }

@@ -67,22 +67,64 @@ pub fn random_model(seed: u64, max_processes: Size = 7) -> Model {
   Model.new(units, substances, processes) catch e { panic("{e}") }
 }
 
+// Returns a model whose first `loop_size` processes are confidential and all in one loop, where
+// each passes `gain` on to the others. Six public ones buy from it, and it buys a little from them.
+// Most of its members emit CO2, two emit CH4 and one SF6.
+pub fn model_with_loop(seed: u64, loop_size: Size, gain: F64) -> Model {
+  var rng = random.new(seed)
+  substances = random_substances(edit rng)
+  count = loop_size + 6
+  var processes = List.filled_by(count, at => random_process(edit rng, at, at < loop_size))
+  for at in 0..loop_size {
+    (split, shortcut, public) =
+      (0.2 + 0.8 * rng.float(), rng.below(loop_size), loop_size + rng.below(6))
+    add_input(edit rng, edit processes, at, (at + 1) % loop_size, gain * split)
+    add_input(edit rng, edit processes, at, shortcut, gain * (1.0 - split))
+    if rng.chance(0.1) { add_input(edit rng, edit processes, at, public, 0.005) }
+    processes[at].emissions.push(random_emission(edit rng, substances, 0))
+  }
+
+  for substance in [1, 1, 2] {
+    emission = random_emission(edit rng, substances, substance)
+    processes[rng.below(loop_size)].emissions.push(emission)
+  }
+
+  for at in loop_size..count {
+    for _ in 0..rng.between(1, 3) {
+      target = rng.below(count)
+      add_input(edit rng, edit processes, at, target, 0.25)
+    }
+  }
+
+  Model.new(units, substances, processes) catch e { panic("{e}") }
+}
+
+// Adds one tier at a time until that changes nothing. No sample needs as many tiers as it allows.
+pub fn settled(size: Size, next_tier: fn([F64]) -> List<F64>) -> List<F64> {
+  var amounts = List.filled(size, 0.0)
+  for _ in 0..5000 {
+    next = next_tier(amounts)
+    if next == amounts { break }
+    amounts = next
+  }
+
+  amounts
+}
+
 // What one unit of each product emits of a substance, found by adding one tier of suppliers at a
 // time. It converts to units whose scale is 1, and shares no code with the program.
 pub fn plain_totals(source: Model, substance: Str, signed: fn(F64) -> F64) -> List<F64> {
   scales = source.units.map(unit => unit.scale)
-  var totals = List.filled(source.processes.size, 0.0)
-  for _ in 0..150 {
-    totals = source.processes.map(process => {
-      own = process.emissions
-        .filter(emission => source.substances[emission.target].name == substance)
-        .sum(emission => signed(emission.amount) * scales[emission.unit])
-      own + process.inputs.sum(input => {
-        supplier = source.processes[input.target]
-        input.amount * scales[input.unit] / scales[supplier.unit] * totals[input.target]
-      })
-    })
-  }
+  own = source.processes.map(process => {
+    process.emissions
+      .filter(emission => source.substances[emission.target].name == substance)
+      .sum(emission => signed(emission.amount) * scales[emission.unit])
+  })
 
-  totals
+  settled(own.size, totals => List.filled_by(own.size, at => {
+    own[at] + source.processes[at].inputs.sum(input => {
+      supplier = source.processes[input.target]
+      input.amount * scales[input.unit] / scales[supplier.unit] * totals[input.target]
+    })
+  }))
 }
