@@ -119,6 +119,9 @@ fn fold(input: Path, output: Path, tolerance: Tolerance) {
 }
 
 fn pack(input: Path, output: Path) {
+  claim before io.save(path, _, _) { io.is_same_file(input, path) returned false }
+  claim never uses files except [files.read, io.save]
+
   if io.is_same_file(input, output) { fail OutputIsInput {} }
   io.save(output, model_file.encode(listing.parse(io.read_text(input))))
 }
@@ -148,6 +151,9 @@ fn run(command: Command) {
 }
 
 fn main() -> u8 {
+  // So the claims on these two cover all that the command writes.
+  claim never uses files except [files.read, fold, pack]
+
   command = cli.read<Command>("footfold") catch e { return cli.report(e) }
   run(command) catch e {
     exit_code: u8 = if e is io.Error(_) | OutputIsInput(_) { 2 } else { 1 }

@@ -1,6 +1,8 @@
 // These tests run the real main on a simulated machine.
+import random
 import system { FakeDisk }
 import server/scenarios { CommandResult, read_file_bytes, run_command, write_file }
+import ./samples
 
 const bicycle: Str = embed "../examples/bicycle.txt"
 
@@ -126,6 +128,65 @@ test "folding a reduced model changes nothing" with scenarios {
     expect run_command("fold in out").exit_code == 0
     expect run_command("fold out again --tolerance 0").stderr == ""
     expect read_file_bytes("again") == read_file_bytes("out")
+  })
+}
+
+test "a sound model is never refused, and its file has only the strings that were searched" (
+  seed: u64,
+) with scenarios {
+  source = each(samples.random_model(seed), samples.model_with_loop(seed, 70, 0.985))
+  with_model(listing.render(source), () => {
+    outcome = run_command("fold in out")
+    expect outcome.exit_code == 0
+    expect outcome.stderr.lines().size == folding.fold(source).warnings.size
+
+    // The search sees the strings that the tables refer to, so the file mustn't have any others.
+    file = read_file_bytes("out") else panic("fold succeeded")
+    reduced = model_file.decode(file)
+    pool = file[6..].split(0).list().first_items(Int(file[5])).map(label => label.utf8_lossy())
+    expect Set.of(pool) == Set.of(reduced.labels().map(label => copy label))
+    expect file == model_file.encode(reduced)
+    expect source.processes.all(
+      process => not process.is_confidential
+        or not pool.has(process.id) and not pool.has(process.name)
+    )
+  })
+}
+
+const extremes = [0.0, 5e-324, 1e-308, 1e-160, 1e-17, 0.5, 1.0, 1e17, 1e160, 1.7e308]
+
+// The same model, with about a quarter of its scales and amounts replaced by extreme ones.
+fn with_extremes(source: Model, seed: u64) -> Model {
+  var rng = random.new(seed), units = copy source.units, processes = copy source.processes
+  for edit unit in units {
+    if rng.chance(0.25) { unit.scale = extremes[1 + rng.below(extremes.size - 1)] }
+  }
+
+  for edit process in processes {
+    for edit input in process.inputs {
+      if rng.chance(0.25) { input.amount = extremes[rng.below(extremes.size)] }
+    }
+
+    for edit emission in process.emissions {
+      if rng.chance(0.25) {
+        emission.amount = emission.amount.sign() * extremes[rng.below(extremes.size)]
+      }
+    }
+  }
+
+  Model.new(units, source.substances, processes)
+}
+
+test "extreme numbers are folded or refused, and never crash the command" (seed: u64)
+    with scenarios {
+  source = with_extremes(samples.random_model(seed), seed)
+  with_model(listing.render(source), () => {
+    outcome = run_command("fold in out")
+    if read_file_bytes("out") is none {
+      expect outcome.exit_code == 1 and outcome.stderr.starts_with("footfold: ")
+    } else {
+      expect outcome.exit_code == 0
+    }
   })
 }
 

@@ -90,6 +90,9 @@ fn put_exchanges(edit out: List<u8>, exchanges: [Exchange]) {
 }
 
 pub fn decode(file: [u8]) -> Model fails Damaged {
+  // Only a release proves `must not panic`, but `stet prove` proves this.
+  claim never panics
+
   if not file.starts_with(magic) or file.size <= magic.size + checksum_size { fail :not_a_model }
   if file[magic.size] != version { fail :unknown_version(file[magic.size]) }
   body = file[..file.size - checksum_size]
