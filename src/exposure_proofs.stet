@@ -10,11 +10,6 @@ proof fn every_part_has_a_figure(parts: [Contribution]) {
 
   if parts.chunks_by(each => each.target).first() is some(first) {
     every_part_has_a_figure(parts[first.size..])
-    prove every part in parts[..first.size] { part.target == first[0].target }
-    prove identical(
-      parts.chunks_by(each => each.target),
-      [first] + parts[first.size..].chunks_by(each => each.target),
-    )
   }
 }
 

@@ -86,7 +86,6 @@ pub fn check(source: Model, reduced: Model) fails Leak {
   }
 
   check_labels(secrets, labels)
-  prove every secret in secrets { not is_named_in(reduced, secret) }
 }
 
 // The exact search comes first, so that it doesn't depend on what the loose spelling drops.

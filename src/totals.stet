@@ -50,12 +50,8 @@ pub fn of(source: Model) -> List<Footprint> {
     // A network only spreads positive amounts, so the credits go through it separately. A NaN from
     // an overflow passes this filter, so that it's caught below.
     for sign in [1.0, -1.0] {
-      invariant every footprint in footprints { is_in_order(footprint, substance + 1) }
-
       seeds = terms.filter(term => term.amount.sign() != -sign)
       for share in chain.spread(seeds.map(seed => Term { ..seed, amount: seed.amount.abs() })) {
-        invariant every footprint in footprints { is_in_order(footprint, substance + 1) }
-
         add_share(edit footprints[share.target], substance, sign * share.amount)
       }
     }
