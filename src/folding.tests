@@ -218,6 +218,15 @@ test "a sole direct supplier is exposed even if it has suppliers of its own" {
   expect causes(buys_both, emits + "uses 1 kg c", "", emits + "uses 0.5 kg a") == [:only_through(1)]
 }
 
+test "a supplier that has its own suppliers is exposed, however many resell its product" {
+  maker = emits + "uses 1 kg c"
+  expect causes(buys_both, "uses 1 kg b", maker, emits) == [:only_through(2)]
+
+  // Here the customer doesn't buy from the maker at all.
+  with_mine = emits + "uses 1 kg mine\nconfidential process mine kg Mine\n" + emits
+  expect causes(buys_both, "uses 1 kg c", "uses 1 kg c", with_mine) == [:only_through(3)]
+}
+
 // The confidential processes that a purchase from `start` reaches.
 fn upstream(source: Model, start: Size) -> List<Size> {
   var reached: List<Size> = [start], done = 0
