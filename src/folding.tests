@@ -227,20 +227,30 @@ test "a supplier that has its own suppliers is exposed, however many resell its 
   expect causes(buys_both, "uses 1 kg c", "uses 1 kg c", with_mine) == [:only_through(3)]
 }
 
-// The confidential processes that a purchase from `start` reaches.
-fn upstream(source: Model, start: Size) -> List<Size> {
-  var reached: List<Size> = [start], done = 0
-  while done < reached.size {
-    for input in source.processes[reached[done]].inputs {
-      if input.amount > 0.0 and source.processes[input.target].is_confidential {
-        reached.push_unique(input.target)
+// The confidential processes that the customer would still need if `gone` closed down.
+fn upstream(source: Model, customer: Size, gone: Size?) -> Set<Size> {
+  var reached = Set<Size>(), pending: List<Size> = [customer]
+  while pending.pop() is some(process) {
+    for input in source.processes[process].inputs {
+      is_needed = input.amount > 0.0 and source.processes[input.target].is_confidential
+      if is_needed and input.target != gone and reached.add(input.target) {
+        pending.push(input.target)
       }
     }
-
-    done += 1
   }
 
   reached
+}
+
+// For each confidential process that the customer needs, the supplier nearest to the customer
+// without which it wouldn't be needed. That may be the process itself.
+fn plain_gateways(source: Model, customer: Size) -> Map<Size, Size> {
+  needed = upstream(source, customer, none).keys()
+  remaining =
+    needed.map(gone => (gone, upstream(source, customer, gone))).sorted_by(pair => pair.1.size)
+  Map.of(needed, process => {
+    (process, remaining.first_where(pair => not pair.1.has(process))?.0 else panic("it's listed"))
+  })
 }
 
 // How many units of each confidential product the customer needs, found one tier at a time.
@@ -271,13 +281,13 @@ fn lines_for(source: Model, process: Size, figure: Figure) -> List<F64> {
   lines.filter(line => line.amount != 0.0).map(line => line.amount * source.units[line.unit].scale)
 }
 
-// A confidential process that adds to a figure, and the direct suppliers that lead to it.
-data Origin { process: Size, net: F64, gross: F64, direct: List<Size> }
+// A confidential process that adds to a figure.
+data Origin { process: Size, net: F64, gross: F64, gateway: Size }
 
 fn plain_cause(origins: [Origin], residue_share: F64) -> Exposure? {
   if origins is [only] { return :only_from(only.process) }
-  direct = Set.of(origins.flat_map(origin => copy origin.direct)).keys()
-  if direct is [only] { return :only_through(only) }
+  gateways = Set.of(origins.map(origin => origin.gateway)).keys()
+  if gateways is [only] { return :only_through(only) }
 
   residue = residue_share * origins.sum(origin => origin.gross)
   for origin in origins {
@@ -285,8 +295,8 @@ fn plain_cause(origins: [Origin], residue_share: F64) -> Exposure? {
     if others.abs() <= residue { return :only_from(origin.process) }
   }
 
-  for supplier in direct {
-    others = origins.sum(other => if other.direct == [supplier] { 0.0 } else { other.net })
+  for supplier in gateways {
+    others = origins.sum(other => if other.gateway == supplier { 0.0 } else { other.net })
     if others.abs() <= residue { return :only_through(supplier) }
   }
 
@@ -302,24 +312,16 @@ fn expect_plain_warnings(source: Model) {
 
   var expected = List<Warning>()
   for customer in public {
-    direct = positions.filter(
-      at => not public.has(at) and not lines_for(source, customer, :input(at)).is_empty()
-    )
-    reached = direct.map(first => (first, upstream(source, first)))
+    gateways = plain_gateways(source, customer)
     demand = plain_demand(source, customer)
     for figure in figures {
       origins = positions.filter_map(process => {
         lines = lines_for(source, process, figure)
         if lines.is_empty() { return none }
-        leading = reached.filter(pair => pair.1.has(process)).map(pair => pair.0)
-        if leading.is_empty() { return none }
+        gateway = try gateways.get(process)
         net = demand[process] * lines.sum()
-        some(Origin {
-          process,
-          net,
-          gross: demand[process] * lines.sum(line => line.abs()),
-          direct: leading,
-        })
+        gross = demand[process] * lines.sum(line => line.abs())
+        some(Origin { process, net, gross, gateway })
       })
 
       // Right at the limit of 1e-12, rounding decides which side a share falls on.
@@ -337,7 +339,7 @@ fn expect_plain_warnings(source: Model) {
 }
 
 test "the warnings are those that a plain search finds" (seed: u64) {
-  expect_plain_warnings(samples.random_model(seed))
+  expect_plain_warnings(each(samples.random_model(seed), samples.model_with_shared_suppliers(seed)))
 }
 
 // A loop this large is solved by following its links, unless it's slow to settle.

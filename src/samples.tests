@@ -99,6 +99,30 @@ pub fn model_with_loop(seed: u64, loop_size: Size, gain: F64) -> Model {
   Model.new(units, substances, processes) catch e { panic("{e}") }
 }
 
+// Returns a model whose first process is its only public one. The confidential ones mostly buy from
+// those after them, so they often share suppliers, and many of them only resell.
+pub fn model_with_shared_suppliers(seed: u64) -> Model {
+  var rng = random.new(seed)
+  substances = random_substances(edit rng)
+  count = rng.between(4, 8)
+  var processes = List.filled_by(count, at => random_process(edit rng, at, at > 0))
+  for at in 0..count {
+    for target in 0..count {
+      share = 0.1 * rng.float()
+      if rng.chance(if target > at { 0.5 } else { 0.1 }) {
+        add_input(edit rng, edit processes, at, target, share)
+      }
+    }
+
+    for target in 0..substances.size {
+      emission = random_emission(edit rng, substances, target)
+      if rng.chance(0.3) { processes[at].emissions.push(emission) }
+    }
+  }
+
+  Model.new(units, substances, processes) catch e { panic("{e}") }
+}
+
 // Adds one tier at a time until that changes nothing. No sample needs as many tiers as it allows.
 pub fn settled(size: Size, next_tier: fn([F64]) -> List<F64>) -> List<F64> {
   var amounts = List.filled(size, 0.0)
