@@ -1,22 +1,19 @@
 // Finds the folded figures that give away something about a single confidential supplier.
 part exposure_proofs
 
+import graph
 import ./recipes { Term }
 
-// How a customer's demand reaches a confidential process: all through one of its direct
-// confidential suppliers, or through more than one.
-pub type Route = through(Size) | several
-
 // What one confidential supplier's recipe adds to one of a customer's figures. `gross` is the same
-// with that recipe's credits counted as emissions.
-pub data Contribution { target: Size, amount: F64, gross: F64, supplier: Size, route: Route }
+// with that recipe's credits counted as emissions, and `gateways` explains the last field.
+pub data Contribution { target: Size, amount: F64, gross: F64, supplier: Size, gateway: Size }
 
 // Less than this share of the amounts that were added may be just rounding error, and hides nobody.
 const max_residue = 1e-12
 
 pub type Exposure =
   | only_from(Size)     // The other confidential recipes add nothing to the figure.
-  | only_through(Size)  // Several do, but the sum is still this one direct supplier's footprint.
+  | only_through(Size)  // Several do, but the sum is still this one supplier's footprint.
 
 // Takes the contributions to one figure. The customer's own share doesn't hide a supplier's, since
 // whoever knows it can subtract it.
@@ -27,22 +24,20 @@ pub fn of(parts: [Contribution]) -> Exposure? {
     == every part in parts { part.supplier == parts[0].supplier }
   claim if result is some(:only_from(supplier)) { supplier == parts[0].supplier }
   claim if result is some(:only_through(supplier)) {
-    every part in parts { part.route == :through(supplier) }
+    every part in parts { part.gateway == supplier }
   }
 
   // Whoever the supplier is, it never stands alone behind a figure that has no warning.
   claim if result is none {
     every supplier: Size {
       (any part in parts { part.supplier != supplier })
-        and (any part in parts { part.route != :through(supplier) })
+        and (any part in parts { part.gateway != supplier })
     }
   }
 
   first = parts[0]
   if parts.all(part => part.supplier == first.supplier) { return :only_from(first.supplier) }
-  if first.route is :through(supplier) and parts.all(part => part.route == first.route) {
-    return :only_through(supplier)
-  }
+  if parts.all(part => part.gateway == first.gateway) { return :only_through(first.gateway) }
 
   none
 }
@@ -56,9 +51,7 @@ fn despite_others(parts: [Contribution]) -> Exposure? {
   if (total - closest.amount).abs() <= residue { return :only_from(closest.supplier) }
 
   var footprints = Map<Size, F64>()
-  for part in parts {
-    if part.route is :through(supplier) { footprints.get_or_insert(supplier, 0.0) += part.amount }
-  }
+  for part in parts { footprints.get_or_insert(part.gateway, 0.0) += part.amount }
 
   for supplier, footprint in footprints {
     if (total - footprint).abs() <= residue { return :only_through(supplier) }
@@ -67,15 +60,14 @@ fn despite_others(parts: [Contribution]) -> Exposure? {
   none
 }
 
-// Whether `part` adds to its figure, and all else that does has its supplier, or its direct
-// supplier.
+// Whether `part` adds to its figure, and all else that does has its supplier, or its gateway.
 pub spec fn stands_alone(part: Contribution, all: [Contribution]) -> Bool {
   part.amount != 0.0
     and ((every other in all {
       other.target != part.target or other.amount == 0.0 or other.supplier == part.supplier
     })
-      or (part.route is :through(_) and every other in all {
-        other.target != part.target or other.amount == 0.0 or other.route == part.route
+      or (every other in all {
+        other.target != part.target or other.amount == 0.0 or other.gateway == part.gateway
       }))
 }
 
@@ -132,17 +124,32 @@ pub fn exposed_figures(contributions: [Contribution]) -> List<(Size, Exposure)> 
   exposed
 }
 
-// Returns the route to each process that a customer's purchases reach along `links`.
-pub fn routes(links: [List<Term>], purchases: [Term]) -> Map<Size, Route> {
-  var found = Map<Size, Route>()
-  var pending = purchases.map(purchase => (purchase.target, Route.through(purchase.target)))
-  while pending.pop() is some((process, arrival)) {
-    known = found.get(process)
-    route = if known is none or known == arrival { arrival } else { Route.several }
-    if known == route { continue }
-    found[process] = route
-    for link in links[process] { pending.push((link.target, route)) }
+// Returns the gateway of each process that a customer's purchases reach along `links`. That's the
+// first process that every route to it passes through, which is itself if they share no other.
+pub fn gateways(links: [List<Term>], purchases: [Term]) -> Map<Size, Size> {
+  // The graph has only what's reached, so that its cost doesn't depend on the rest of the model.
+  reached = graph.reachable(targets(purchases), process => targets(links[process])).keys()
+  var nodes = Map<Size, Size>()
+  for node, process in reached { nodes[process] = node }
+
+  customer = reached.size
+  routes = graph.Graph.filled_by(customer + 1, (edges, node) => {
+    outgoing = if node == customer { purchases } else { links[reached[node]][..] }
+    for link in outgoing { edges.add(nodes[link.target]) }
+  })
+
+  // In this tree, a node is below those that every route to it passes through.
+  tree = routes.dominators(customer).tree
+  var found = Map<Size, Size>()
+  for gateway in tree.successors(customer) {
+    var pending: List<u32> = [gateway]
+    while pending.pop() is some(node) {
+      found[reached[node]] = reached[gateway]
+      pending.extend(tree.successors(node))
+    }
   }
 
   found
 }
+
+fn targets(terms: [Term]) -> List<Size> { terms.map(term => term.target) }

@@ -22,5 +22,5 @@ proof fn lone_part_is_exposed(part: Contribution, figure: [Contribution], all: [
   }
 
   claim (every each in figure { each.supplier == figure[0].supplier })
-    or (figure[0].route is :through(_) and every each in figure { each.route == figure[0].route })
+    or (every each in figure { each.gateway == figure[0].gateway })
 }

@@ -1,7 +1,7 @@
 // Eliminates the confidential processes. For each customer that remains, it works out how much of
 // each confidential product is needed, directly or through other confidential processes, and adds
 // that much of their recipes to the customer's own.
-import ./exposure { Contribution, Exposure, Route }
+import ./exposure { Contribution, Exposure }
 import ./model { Model, keeps_public_processes }
 import ./network { Network }
 import ./rebuild { Survivor }
@@ -50,17 +50,17 @@ pub fn fold(source: Model) -> Folded {
     if process.is_confidential { continue }
     own = all_recipes[customer]
     purchases = confidential_inputs(source, own)
-    routes = exposure.routes(links, purchases)
+    gateways = exposure.gateways(links, purchases)
 
     var inputs = List<Contribution>(), emissions = List<Contribution>()
     for demand in chain.spread(purchases) {
       recipe = all_recipes[demand.target]
-      route = routes.get(demand.target) else panic("demand only goes where the links lead")
+      gateway = gateways.get(demand.target) else panic("demand only goes where the links lead")
       inputs.extend(
-        contributions(public_inputs(source, recipe), demand, route, term => term.amount)
+        contributions(public_inputs(source, recipe), demand, gateway, term => term.amount)
       )
       gross = gross_emissions[demand.target]
-      emissions.extend(contributions(recipe.emissions, demand, route, term => gross[term.target]))
+      emissions.extend(contributions(recipe.emissions, demand, gateway, term => gross[term.target]))
     }
 
     recipe = Recipe {
@@ -94,13 +94,13 @@ fn public_inputs(source: Model, recipe: Recipe) -> List<Term> {
 fn contributions(
   terms: [Term],
   demand: Term,
-  route: Route,
+  gateway: Size,
   gross_of: fn(Term) -> F64,
 ) -> List<Contribution> {
   terms.map(term => {
     amount = term.amount * demand.amount
     gross = gross_of(term) * demand.amount
-    Contribution { target: term.target, amount, gross, supplier: demand.target, route }
+    Contribution { target: term.target, amount, gross, supplier: demand.target, gateway }
   })
 }
 
