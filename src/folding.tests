@@ -204,6 +204,14 @@ test "a supplier whose emissions are all offset upstream hides nobody" {
   expect causes(buys_both, "emits 1.2345 kg CO2", offset, "emits -0.09 kg CO2").is_empty()
 }
 
+test "an offset supplier hides nobody, even if it has a supplier in common with the other" {
+  a = "emits 1.2345 kg CO2\nuses 1 kg c"
+  c = "emits 0.1 kg CO2"
+  expect causes(buys_both, a, "uses 3 kg c\nemits -0.3 kg CO2", c) == [:only_through(1)]
+  expect causes(buys_both, a, "uses 3 kg c\nemits -0.29 kg CO2", c).is_empty()
+  expect causes(buys_both, a, "uses 1e-30 kg c", c) == [:only_through(1)]
+}
+
 test "a share that's lost in the rounding hides nobody" {
   expect causes(buys_both, emits, "emits {each(1e-30, 1e-13)} kg CO2", "") == [:only_from(1)]
   expect causes(buys_both, emits, "emits 1e-11 kg CO2", "").is_empty()
