@@ -261,15 +261,16 @@ fn plain_gateways(source: Model, customer: Size) -> Map<Size, Size> {
   })
 }
 
-// How many units of each confidential product the customer needs, found one tier at a time.
-fn plain_demand(source: Model, customer: Size) -> List<F64> {
+// How many units of each confidential product the customer needs for what it buys from one direct
+// supplier, found one tier at a time.
+fn plain_demand(source: Model, customer: Size, direct: Size) -> List<F64> {
   samples.settled(source.processes.size, demand => {
     var next = List.filled(source.processes.size, 0.0)
     for at, process in source.processes {
       made = if at == customer { 1.0 } else { demand[at] }
       for input in process.inputs {
         supplier = source.processes[input.target]
-        if not supplier.is_confidential { continue }
+        if not supplier.is_confidential or (at == customer and input.target != direct) { continue }
         next[input.target] += made * input.amount * source.units[input.unit].scale
           / source.units[supplier.unit].scale
       }
@@ -292,7 +293,8 @@ fn lines_for(source: Model, process: Size, figure: Figure) -> List<F64> {
 // A confidential process that adds to a figure.
 data Origin { process: Size, net: F64, gross: F64, gateway: Size }
 
-fn plain_cause(origins: [Origin], residue_share: F64) -> Exposure? {
+// `shares` has what each of the customer's purchases adds to the figure.
+fn plain_cause(origins: [Origin], shares: [Term], residue_share: F64) -> Exposure? {
   if origins is [only] { return :only_from(only.process) }
   gateways = Set.of(origins.map(origin => origin.gateway)).keys()
   if gateways is [only] { return :only_through(only) }
@@ -308,6 +310,11 @@ fn plain_cause(origins: [Origin], residue_share: F64) -> Exposure? {
     if others.abs() <= residue { return :only_through(supplier) }
   }
 
+  for share in shares {
+    others = shares.sum(other => if other.target == share.target { 0.0 } else { other.amount })
+    if others.abs() <= residue { return :only_through(share.target) }
+  }
+
   none
 }
 
@@ -321,7 +328,10 @@ fn expect_plain_warnings(source: Model) {
   var expected = List<Warning>()
   for customer in public {
     gateways = plain_gateways(source, customer)
-    demand = plain_demand(source, customer)
+    purchases = positions
+      .filter(at => not public.has(at) and not lines_for(source, customer, :input(at)).is_empty())
+      .map(direct => (direct, plain_demand(source, customer, direct)))
+    demand = positions.map(at => purchases.sum(purchase => purchase.1[at]))
     for figure in figures {
       origins = positions.filter_map(process => {
         lines = lines_for(source, process, figure)
@@ -332,11 +342,21 @@ fn expect_plain_warnings(source: Model) {
         some(Origin { process, net, gross, gateway })
       })
 
+      // Purchases are only weighed for emissions, since an input has no credits.
+      shares = purchases.filter_map(((direct, needs)) => {
+        needed = origins.filter(origin => needs[origin.process] != 0.0)
+        if figure is :input(_) or needed.is_empty() { return none }
+        amount = needed.sum(
+          origin => needs[origin.process] * lines_for(source, origin.process, figure).sum()
+        )
+        some(Term { target: direct, amount })
+      })
+
       // Right at the limit of 1e-12, rounding decides which side a share falls on.
       found =
         warnings.first_where(each => each.customer == customer and each.figure == figure)?.cause
-      just_below = plain_cause(origins, 0.99e-12)
-      if (if found == just_below { just_below } else { plain_cause(origins, 1.01e-12) })
+      just_below = plain_cause(origins, shares, 0.99e-12)
+      if (if found == just_below { just_below } else { plain_cause(origins, shares, 1.01e-12) })
           is some(cause) {
         expected.push(Warning { customer, figure, cause })
       }
@@ -348,6 +368,18 @@ fn expect_plain_warnings(source: Model) {
 
 test "the warnings are those that a plain search finds" (seed: u64) {
   expect_plain_warnings(each(samples.random_model(seed), samples.model_with_shared_suppliers(seed)))
+}
+
+test "buying from a fully offset supplier too doesn't hide my only other one" (seed: u64) {
+  source = samples.model_with_shared_suppliers(seed)
+  offset = samples.with_offset_supplier(source, seed)
+  expect_plain_warnings(offset)
+
+  if confidential_inputs(source, recipes.of(source)[0]).size == 1 {
+    warned = fold(offset).warnings.map(warning => warning.figure)
+    expect fold(source).warnings
+      .all(warning => warning.figure is :input(_) or warned.has(warning.figure))
+  }
 }
 
 // A loop this large is solved by following its links, unless it's slow to settle.

@@ -123,6 +123,30 @@ pub fn model_with_shared_suppliers(seed: u64) -> Model {
   Model.new(units, substances, processes) catch e { panic("{e}") }
 }
 
+// Gives the only public process, which is the first, one more confidential supplier. That one buys
+// from the others, and has credits for all that they emit on its behalf.
+pub fn with_offset_supplier(source: Model, seed: u64) -> Model {
+  var rng = random.new(seed), processes = copy source.processes
+  added = processes.size
+  processes.push(random_process(edit rng, added, true))
+  add_input(edit rng, edit processes, 0, added, 0.1)
+  for _ in 0..rng.between(1, 3) {
+    target = rng.between(1, added - 1)
+    add_input(edit rng, edit processes, added, target, 0.1)
+  }
+
+  var suppliers = copy processes
+  suppliers[0] = Process { ..processes[0], inputs: [], emissions: [] }
+  upstream = Model.new(units, source.substances, suppliers) catch e { panic("{e}") }
+  for target, substance in source.substances {
+    total = plain_totals(upstream, substance.name, amount => amount)[added]
+    amount = -total / units[substance.unit].scale
+    processes[added].emissions.push(Exchange { target, amount, unit: substance.unit })
+  }
+
+  Model.new(units, source.substances, processes) catch e { panic("{e}") }
+}
+
 // Adds one tier at a time until that changes nothing. No sample needs as many tiers as it allows.
 pub fn settled(size: Size, next_tier: fn([F64]) -> List<F64>) -> List<F64> {
   var amounts = List.filled(size, 0.0)
