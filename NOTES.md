@@ -1,7 +1,9 @@
 # Notes
 
 ## Open questions about the spec
-1. **What is "just one confidential supplier"?** A supplier is taken to be one confidential process, since the file doesn't say who owns what. A figure gets a warning if only one confidential recipe lists it, and also if all of it reaches the customer through one supplier, direct or not, whose footprint it then gives away. A figure to which one supplier gives 99% and another 1% gets none. Should it? Nor does one that's a single direct supplier's footprint only because another's comes to nothing, where the two share a confidential supplier that adds to it. Finding those would take a solve for each direct supplier.
+1. **What is "just one confidential supplier"?** A supplier is taken to be one confidential process, since the file doesn't say who owns what. A figure gets a warning if only one confidential recipe lists it, and also if all of it reaches the customer through one supplier, direct or not, whose footprint it then gives away. A figure to which one supplier gives 99% and another 1% gets none. Should it? Two rarer cases get none either, and finding them would take a solve for each supplier or each input:
+   - A folded input to which other purchases add less than 1e-12, by way of a supplier that they share with the main one.
+   - A folded emission that's an indirect supplier's footprint only because another's is fully offset, where the two have a confidential supplier in common.
 2. **When does a name "survive"?** Here, whenever any string of the new file contains it, even inside a longer word, so a confidential `oil` clashes with a public `Boiler`. That errs toward refusing. The command never rewords a public name by itself.
 3. **May a process consume a negative amount,** as some models do for a by-product? Here it may not. A credit is written as a negative emission.
 

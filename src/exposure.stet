@@ -43,21 +43,22 @@ pub fn of(parts: [Contribution]) -> Exposure? {
 }
 
 // Finds a supplier that stands alone because what the others add cancels out, or is lost in the
-// rounding. Each supplier has at most one of the contributions.
-fn despite_others(parts: [Contribution]) -> Exposure? {
-  total = parts.sum(part => part.amount)
+// rounding. Each supplier has at most one of the contributions. `purchases` divides the same figure
+// among the direct suppliers, or is empty.
+fn despite_others(parts: [Contribution], purchases: [Term]) -> Exposure? {
   residue = parts.sum(part => part.gross * max_residue)
-  closest = try parts.min_by(part => (total - part.amount).abs())
-  if (total - closest.amount).abs() <= residue { return :only_from(closest.supplier) }
+  by_supplier = parts.map(part => Term { target: part.supplier, amount: part.amount })
+  if sole_source(by_supplier, residue) is some(supplier) { return :only_from(supplier) }
 
-  var footprints = Map<Size, F64>()
-  for part in parts { footprints.get_or_insert(part.gateway, 0.0) += part.amount }
+  by_gateway = recipes.merged(parts.map(part => Term { target: part.gateway, amount: part.amount }))
+  :only_through(try (sole_source(by_gateway, residue) else sole_source(purchases, residue)))
+}
 
-  for supplier, footprint in footprints {
-    if (total - footprint).abs() <= residue { return :only_through(supplier) }
-  }
-
-  none
+// The supplier without whose share the rest come to no more than `residue`, if there is one.
+fn sole_source(shares: [Term], residue: F64) -> Size? {
+  total = shares.sum(share => share.amount)
+  closest = try shares.min_by(share => (total - share.amount).abs())
+  if (total - closest.amount).abs() <= residue { closest.target } else { none }
 }
 
 // Whether `part` adds to its figure, and all else that does has its supplier, or its gateway.
@@ -72,7 +73,11 @@ pub spec fn stands_alone(part: Contribution, all: [Contribution]) -> Bool {
 }
 
 // Takes the contributions to one of a customer's lists, and returns the exposed figures' targets.
-pub fn exposed_figures(contributions: [Contribution]) -> List<(Size, Exposure)> {
+// For the figures that it has, `purchases` says what each direct supplier's footprint adds.
+pub fn exposed_figures(
+  contributions: [Contribution],
+  purchases: Map<Size, List<Term>>,
+) -> List<(Size, Exposure)> {
   // No figure is missed whose contributions all come from one supplier, or all through one.
   claim every part in contributions {
     if stands_alone(part, contributions) {
@@ -116,8 +121,9 @@ pub fn exposed_figures(contributions: [Contribution]) -> List<(Size, Exposure)> 
       lone_part_is_exposed(part, figure, contributions)
     }
 
-    if (of(figure) else despite_others(figure)) is some(exposure) {
-      exposed.push((figure[0].target, exposure))
+    target = figure[0].target
+    if (of(figure) else despite_others(figure, purchases.get(target) else [])) is some(exposure) {
+      exposed.push((target, exposure))
     }
   }
 

@@ -6,7 +6,7 @@ import ./model { Model, keeps_public_processes }
 import ./network { Network }
 import ./rebuild { Survivor }
 import ./recipes { Recipe, Term }
-import ./totals { TooLarge }
+import ./totals { Footprint, TooLarge }
 
 pub data Folded { reduced: Model, warnings: List<Warning> }
 
@@ -26,14 +26,15 @@ pub fn fold(source: Model) -> Folded {
   all_recipes = recipes.of(source)
 
   // Demand stops at a process that remains, since that one's own recipe goes on from there.
-  links = List.filled_by(all_recipes.size, at => {
+  confidential_part = List.filled_by(all_recipes.size, at => {
     if source.processes[at].is_confidential {
-      confidential_inputs(source, all_recipes[at])
+      Recipe { ..all_recipes[at], inputs: confidential_inputs(source, all_recipes[at]) }
     } else {
-      List<Term>()
+      Recipe { inputs: [], emissions: [] }
     }
   })
 
+  links = confidential_part.map(recipe => copy recipe.inputs)
   gross_emissions = source.processes.map(process => {
     if process.is_confidential {
       recipes.gross_emissions(source, process)
@@ -43,6 +44,7 @@ pub fn fold(source: Model) -> Folded {
   })
 
   var chain = Network.new(source, links), survivors = List<Survivor>(), warnings = List<Warning>()
+  footprints = totals.by_recipes(source, confidential_part)
   for customer, process in source.processes {
     invariant survivors.map(survivor => Int(survivor.position))
       == range_list(0, customer).filter(at => not source.processes[at].is_confidential)
@@ -71,11 +73,12 @@ pub fn fold(source: Model) -> Folded {
     if not is_finite(recipe) { fail TooLarge { process: process.id } }
     survivors.push(Survivor { position: customer, recipe })
 
-    for (target, cause) in exposure.exposed_figures(inputs) {
+    // An input has no credits, so one purchase can't cancel out, and isn't worth a solve to weigh.
+    for (target, cause) in exposure.exposed_figures(inputs, Map()) {
       warnings.push(Warning { customer, figure: :input(target), cause })
     }
 
-    for (target, cause) in exposure.exposed_figures(emissions) {
+    for (target, cause) in exposure.exposed_figures(emissions, shares(purchases, footprints)) {
       warnings.push(Warning { customer, figure: :emission(target), cause })
     }
   }
@@ -89,6 +92,19 @@ fn confidential_inputs(source: Model, recipe: Recipe) -> List<Term> {
 
 fn public_inputs(source: Model, recipe: Recipe) -> List<Term> {
   recipe.inputs.filter(input => not source.processes[input.target].is_confidential)
+}
+
+// For each substance, how much of it comes with each of these purchases.
+fn shares(purchases: [Term], footprints: [Footprint]) -> Map<Size, List<Term>> {
+  var by_substance = Map<Size, List<Term>>()
+  for purchase in purchases {
+    for total in footprints[purchase.target] {
+      share = Term { ..purchase, amount: purchase.amount * total.net }
+      by_substance.get_or_insert(total.substance, []).push(share)
+    }
+  }
+
+  by_substance
 }
 
 fn contributions(

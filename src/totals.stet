@@ -1,7 +1,7 @@
 // Works out what one unit of each product emits, over its whole supply chain.
 import ./model { Model }
 import ./network { Network }
-import ./recipes { Term }
+import ./recipes { Recipe, Term }
 
 // `gross` counts credits as if they were emissions. It's the size of the numbers that were added,
 // which is what rounding error depends on, even where they cancel out.
@@ -30,9 +30,19 @@ pub fn of(source: Model) -> List<Footprint> {
     every footprint in result { is_in_order(footprint, source.substances.size) }
   }
 
+  by_recipes(source, recipes.of(source))
+}
+
+// The same, if the processes had these recipes in place of their own.
+pub fn by_recipes(source: Model, all_recipes: [Recipe]) -> List<Footprint> {
+  claim if succeeds { result.size == source.processes.size }
+  claim if succeeds {
+    every footprint in result { is_in_order(footprint, source.substances.size) }
+  }
+
   var customers = List.filled_by(source.processes.size, _ => List<Term>())
   var emitters = List.filled_by(source.substances.size, _ => List<Term>())
-  for process, recipe in recipes.of(source) {
+  for process, recipe in all_recipes {
     for input in recipe.inputs {
       customers[input.target].push(Term { ..input, target: process })
     }
