@@ -30,3 +30,9 @@ code=0
 "$PROGRAM" fold full.sfp link.sfp 2> error || code=$?
 test "$code" = 2
 cmp full.sfp original.sfp
+
+# The comparison and the warnings mustn't end up in the shared file.
+code=0
+"$PROGRAM" fold full.sfp /dev/stdout > mixed.sfp 2>&1 || code=$?
+test "$code" = 2
+test "$(cat mixed.sfp)" = "footfold: the output can't be standard output or standard error"
