@@ -31,8 +31,25 @@ code=0
 test "$code" = 2
 cmp full.sfp original.sfp
 
-# The comparison and the warnings mustn't end up in the shared file.
-code=0
-"$PROGRAM" fold full.sfp /dev/stdout > mixed.sfp 2>&1 || code=$?
-test "$code" = 2
-test "$(cat mixed.sfp)" = "footfold: the output can't be standard output or standard error"
+# However the output is named, it never shares a file or a pipe with the comparison or the warnings.
+is_refused() {
+  code=0
+  bash -o pipefail -c "\"\$PROGRAM\" fold full.sfp $1" || code=$?
+  refusal="footfold: the output can't be standard output or standard error"
+  if test "$code" != 2 || test "$(cat mixed)" != "$refusal"; then
+    echo "not refused: fold full.sfp $1"
+    exit 1
+  fi
+}
+
+for name in /dev/stdout /dev/fd/1 /dev/stderr; do
+  is_refused "$name > mixed 2>&1"
+  is_refused "$name 2>&1 | cat > mixed"
+done
+is_refused "/dev/stdout 2> mixed | cat"
+is_refused "/dev/stderr 2> mixed > report"
+is_refused "mixed 2> mixed > report"
+is_refused "report 2> mixed > report"
+
+# Nothing is mixed up if it's all thrown away.
+"$PROGRAM" fold full.sfp /dev/null > /dev/null 2>&1
