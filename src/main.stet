@@ -26,10 +26,19 @@ data FoldOptions {
 Command is cli.Cli
 FoldOptions is cli.Cli { tolerance as "--tolerance X" }
 
-type OutputIsInput {}
+table BadOutput | message: Str {
+  is_input      | "the output would overwrite the input"
+  is_printed    | "the output can't be standard output or standard error"
+}
 
-OutputIsInput is Shown {
-  fn text(self) -> Text { "the output would overwrite the input" }
+BadOutput is Shown {
+  fn text(self) -> Text { @message }
+}
+
+// Whether what's printed goes to this file or pipe too. A device such as /dev/null keeps nothing.
+fn is_printed_to(path: Path) -> Bool {
+  io.stat(path)?.kind != :char_device
+    and (io.is_same_file(path, "/dev/stdout") or io.is_same_file(path, "/dev/stderr"))
 }
 
 fn read_model(path: Path) -> Model { model_file.decode(io.read(path)) }
@@ -98,9 +107,11 @@ fn fold(input: Path, output: Path, tolerance: Tolerance) {
   }
 
   claim before io.save(path, _, _) { io.is_same_file(input, path) returned false }
+  claim before io.save(path, _, _) { is_printed_to(path) returned false }
   claim never uses files except [files.read, io.save]
 
-  if io.is_same_file(input, output) { fail OutputIsInput {} }
+  if io.is_same_file(input, output) { fail BadOutput.is_input }
+  if is_printed_to(output) { fail BadOutput.is_printed }
   source = read_model(input)
   folded = folding.fold(source)
   file = model_file.encode(folded.reduced)
@@ -122,7 +133,7 @@ fn pack(input: Path, output: Path) {
   claim before io.save(path, _, _) { io.is_same_file(input, path) returned false }
   claim never uses files except [files.read, io.save]
 
-  if io.is_same_file(input, output) { fail OutputIsInput {} }
+  if io.is_same_file(input, output) { fail BadOutput.is_input }
   io.save(output, model_file.encode(listing.parse(io.read_text(input))))
 }
 
@@ -156,7 +167,7 @@ fn main() -> u8 {
 
   command = cli.read<Command>("footfold") catch e { return cli.report(e) }
   run(command) catch e {
-    exit_code: u8 = if e is io.Error(_) | OutputIsInput(_) { 2 } else { 1 }
+    exit_code: u8 = if e is io.Error(_) | BadOutput(_) { 2 } else { 1 }
     return io.report(exit_code, "footfold: {system.unquoted_line("{e}")}")
   }
 
