@@ -31,6 +31,12 @@ test "a runaway loop is refused, even if it emits nothing" {
   ) fails network.BadLoop { process: "a", reason: :runaway }
 }
 
+test "a loop that consumes exactly what it makes is refused, whichever process is listed first" {
+  a = "process a kg A\nuses 0.999999 kg a\nuses 0.000001 kg b\nemits 1 kg CO2\n"
+  b = "process b kg B\nuses 1 kg a\n"
+  expect totals_of(each(a + b, b + a)) fails network.BadLoop { reason: :runaway, .. }
+}
+
 test "a total that overflows is refused" {
   expect totals_of(
     "process a kg A\nuses 1e200 kg b\nprocess b kg B\nemits 1e200 kg CO2"
