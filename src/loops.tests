@@ -33,6 +33,30 @@ test "a loop that consumes all that it makes is refused" {
   expect Loop.new(ring(each(1, 2, 100), each(1.0, 1.0 - 1e-15, 1.5, 1e200))) fails :runaway
 }
 
+// Each member passes on `gain` in all, in two very uneven parts, one of which goes round a ring.
+fn uneven_loop(seed: u64, size: Size, gain: F64) -> List<List<Term>> {
+  var rng = random.new(seed)
+  List.filled_by(size, member => {
+    small = rng.float() * 0.1.powi(rng.below(9))
+    other = if rng.chance(0.5) { member } else { rng.below(size) }
+    [
+      Term { target: (member + 1) % size, amount: gain * small },
+      Term { target: other, amount: gain * (1.0 - small) },
+    ]
+  })
+}
+
+test "whether a loop is refused depends on the share that it keeps, and not on its shape" (
+  seed: u64,
+) {
+  size = each(2, 3, 6, 70)
+  expect Loop.new(uneven_loop(seed, size, each(1.0, 1.0 - 1e-13))) fails :runaway
+
+  // What enters is all kept in the end.
+  totals = solved(Loop.new(uneven_loop(seed, size, 1.0 - 1e-9)), entering_at_first(size, 1.0))
+  expect (totals.sum() * 1e-9 - 1.0).abs() <= 1e-5
+}
+
 test "a runaway loop that's too large to eliminate is refused" {
   expect Loop.new(ring(5001, 1e10)) fails :unsettled
 }
