@@ -25,6 +25,12 @@ pub type Loop = eliminated(Factors) | followed(Circuit)
 
 // Neither a link nor a starting amount may be negative.
 pub fn Loop.new(links: [List<Term>]) -> Loop fails Unsolvable {
+  solver = choose_solver(links)
+  if solver.keeps_too_little(links.size) { fail :runaway }
+  solver
+}
+
+fn choose_solver(links: [List<Term>]) -> Loop fails Unsolvable {
   if links.size > max_small_size {
     can_eliminate = links.size <= max_eliminated_size
     circuit = Circuit.new(links)
@@ -44,6 +50,21 @@ pub fn Loop.solve(self, edit amounts: [F64]) {
     :eliminated(factors) => factors.solve(edit amounts)
     :followed(circuit) => _ = circuit.follow(edit amounts, max_steps: none)
   }
+}
+
+// No single pivot shows this, since a small one magnifies the rounding in those after it. Solving
+// multiplies some member's amount by at least 1 / the share that the loop keeps. The first solve
+// brings the amounts into the loop's own proportions, so that the members' units don't matter.
+fn Loop.keeps_too_little(self, size: Size) -> Bool {
+  var once = List.filled(size, 1.0)
+  @solve(edit once)
+  var twice = once.map(amount => amount * min_surplus)
+  @solve(edit twice)
+  for member, amount in twice {
+    if amount > once[member] { return true }
+  }
+
+  false
 }
 
 // The LU factors of the identity matrix less the links, in one square.
