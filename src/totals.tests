@@ -37,6 +37,12 @@ test "a loop that consumes exactly what it makes is refused, whichever process i
   expect totals_of(each(a + b, b + a)) fails network.BadLoop { reason: :runaway, .. }
 }
 
+test "a ring that's too long to eliminate has totals, if only half goes round again" {
+  var text = "process p0 kg P\nuses 0.5 kg p5000\nemits 1 kg CO2\n"
+  for at in 1..=5000 { text.add("process p{at} kg P\nuses 1 kg p{at - 1}\n") }
+  expect totals_of(text).all(footprint => (footprint[0].net - 2.0).abs() <= 1e-13)
+}
+
 test "a total that overflows is refused" {
   expect totals_of(
     "process a kg A\nuses 1e200 kg b\nprocess b kg B\nemits 1e200 kg CO2"
