@@ -24,6 +24,21 @@ test "a ring's totals are the sum of a geometric series" {
   expect totals.all(total => (total - expected).abs() <= 1e-13 * expected)
 }
 
+test "how a ring's members are numbered makes no difference" (seed: u64) {
+  size = 1000
+  var rng = random.new(seed), numbers: List<Size> = List.filled_by(size, member => member)
+  rng.shuffle(edit numbers)
+  var links = List.filled_by(size, _ => List<Term>())
+  for member, outgoing in ring(size, 0.5) {
+    links[numbers[member]] = outgoing.map(link => Term { ..link, target: numbers[link.target] })
+  }
+
+  solver = Loop.new(links)
+  expect solver is :followed(_)
+  totals = solved(solver, List.filled_by(size, at => if at == numbers[0] { 1.0 } else { 0.0 }))
+  expect totals.all(total => (total - 2.0).abs() <= 1e-13)
+}
+
 test "a large loop is only eliminated if it's slow to settle" {
   expect Loop.new(ring(100, 0.5)) is :followed(_)
   expect Loop.new(ring(100, 0.999999)) is :eliminated(_)
