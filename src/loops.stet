@@ -4,6 +4,7 @@
 // Elimination copes with any loop, but its cost grows with the cube of the size. Following the
 // links round and round is much quicker for a large loop, unless it gives back nearly all that
 // enters it. So a large loop is tried that way first.
+import graph
 import ./recipes { Term }
 
 const max_small_size = 64
@@ -108,11 +109,22 @@ fn dot(first: [F64], second: [F64]) -> F64 {
   sum
 }
 
+pub fn graph_of(links: [List<Term>]) -> graph.Graph {
+  graph.Graph.of(links, (edges, outgoing) => {
+    for link in outgoing { edges.add(link.target) }
+  })
+}
+
 // A member's link to itself is kept apart, as the share of its own product that it has left.
-pub type Circuit { links: List<List<Term>>, surpluses: List<F64> }
+// `order` has the members in the direction of the links, as far as a loop allows. Amounts that set
+// off in that order catch up with each other, where otherwise each might go all the way round
+// alone.
+pub type Circuit { links: List<List<Term>>, surpluses: List<F64>, order: List<u32> }
 
 fn Circuit.new(links: [List<Term>]) -> Circuit fails Unsolvable {
-  var circuit = Circuit { links: [], surpluses: [] }
+  members = List.filled_by(links.size, member => member)
+  order = graph_of(links).postorder(members).reversed()
+  var circuit = Circuit { links: [], surpluses: [], order }
   for member, outgoing in links {
     surplus = 1.0 - outgoing.filter(link => link.target == member).sum(link => link.amount)
     if not (surplus > min_surplus) { fail :runaway }
@@ -133,7 +145,7 @@ fn Circuit.settles_within(self, rounds: Size) -> Bool {
 fn Circuit.follow(self, edit totals: [F64], max_steps: Int?) -> Bool {
   var arriving = copy totals, queue = Deque<Size>(), steps = 0
   var is_queued = arriving.map(amount => amount != 0.0)
-  for member in 0..totals.size {
+  for member in @order {
     if is_queued[member] { queue.push_back(member) }
   }
 

@@ -25,11 +25,7 @@ pub type Network {
 
 // `links` has a list for each of the model's processes.
 pub fn Network.new(source: Model, take links: List<List<Term>>) -> Network fails BadLoop {
-  blocks = graph.Graph
-    .of(links, (edges, outgoing) => {
-      for link in outgoing { edges.add(link.target) }
-    })
-    .strongly_connected_components()
+  blocks = loops.graph_of(links).strongly_connected_components()
 
   var solvers = List<Loop?>()
   for block in 0..blocks.count {
