@@ -17,6 +17,11 @@ test "a name is found however it's written" {
   expect not is_found("Stahl", "Müller Stahl")
 }
 
+test "a character that can't be seen doesn't hide a name" {
+  expect is_found("Frame from Halvorsen", "Halvorsen\u{200b}")
+  expect is_found("Frame from Hal\u{200b}vorsen", "Halvorsen")
+}
+
 test "a longer number isn't a mention, and doesn't hide one" {
   expect not is_found("p12", "p1") and not is_found("217", "17")
   expect is_found("p12 and p1", "p1") and is_found("p1a", "p1")
