@@ -22,6 +22,15 @@ test "a character that can't be seen doesn't hide a name" {
   expect is_found("Frame from Hal\u{200b}vorsen", "Halvorsen")
 }
 
+test "no invisible character hides a name, wherever it is in either string" {
+  for code in 0..0x110000 {
+    char = Char.of(u32(code)) else continue
+    if not unicode.is_default_ignorable(char) { continue }
+    marked = ["{char}Müller AG", "Mu{char}\u{308}ller AG", "Müller {char} AG", "Müller AG{char}"]
+    for name in marked { expect loose_spelling(name) == loose_spelling("Müller AG") }
+  }
+}
+
 test "a longer number isn't a mention, and doesn't hide one" {
   expect not is_found("p12", "p1") and not is_found("217", "17")
   expect is_found("p12 and p1", "p1") and is_found("p1a", "p1")
