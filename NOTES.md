@@ -16,7 +16,7 @@
 6. A damaged file is refused with a message, and never crashes the command.
 
 ## Other rules
-- The search for names ignores case, accents, and whether words are joined by spaces, hyphens or underscores. A longer number isn't a match, so `p12` may stay when `p1` goes. Only strings are searched, since a very short identifier may appear in a number's bytes by chance.
+- The search for names ignores case, accents, invisible characters such as a zero-width space, and whether words are joined by spaces, hyphens or underscores. A longer number isn't a match, so `p12` may stay when `p1` goes. Only strings are searched, since a very short identifier may appear in a number's bytes by chance.
 - The search's tables may take 4 GB, which is enough for several hundred thousand confidential processes. With more, the fold is refused.
 - A customer's own share of a figure doesn't count as a second supplier, and nor does an amount of zero. Nor do other suppliers whose shares together come to no more than 1e-12 of all that the suppliers add to the figure, with credits counted as emissions, as when they cancel out.
 - In the reduced model, each amount is in the unit of its product or substance, repeats are added up, zeros are dropped and lists are in table order. That goes for untouched processes too, so that they look no different.

@@ -113,9 +113,11 @@ fn check_labels(secrets: [Str], labels: [Str]) fails Leak {
   if found is some((secret, label)) { fail :found(secrets[secret], labels[label]) }
 }
 
-// Ignores case and accents, and whether words are joined by spaces, hyphens or underscores.
+// Ignores case, accents and invisible characters, and whether words are joined by spaces, hyphens
+// or underscores.
 fn loose_spelling(text: Str) -> Text {
-  folded = text_search.fold(unicode.nfkc(text))
+  visible = unicode.split_where(text, unicode.is_default_ignorable).join("")
+  folded = text_search.fold(unicode.nfkc(visible))
   unicode.words(folded.replace("-", " ").replace("_", " ")).join(" ")
 }
 
