@@ -1,3 +1,5 @@
+import tasks
+
 fn sample() -> Model {
   Model.new(
     [Unit { name: "kg", dimension: "mass", scale: 1.0 }],
@@ -66,6 +68,27 @@ test "a malformed file is refused even if its checksum is right" {
   expect decode(with_byte(42, 1)) fails :invalid(:bad_reference("ore"))
   expect decode(with_byte(52, 100)) fails :malformed(63)
   expect decode(sealed(sample_body() + [0])) fails :malformed(63)
+}
+
+// A file whose only string is as long as a name may be, and whose tables are these.
+fn with_tables(tables: [List<u8>]) -> List<u8> {
+  sealed(concat(["SFPM\u{1}\u{1}", "a".repeat(model.max_label_bytes), [0], tables.join([])]))
+}
+
+fn table_of(count: Size, record: [u8]) -> List<u8> {
+  var table = List<u8>()
+  put_size(edit table, count)
+  for _ in 0..count { table.extend(record) }
+  table
+}
+
+fn decode_in_16_mb(file: [u8]) {
+  tasks.isolated(limits: tasks.Limits { memory: 16 << 20 }, () => { _ = decode(file) })
+}
+
+test "a small file that repeats a long substance is refused without filling memory" {
+  file = with_tables([[0], table_of(100_000, [0, 0]), [0]])
+  expect decode_in_16_mb(file) fails Damaged.invalid(:duplicate("substance", _))
 }
 
 test "whatever is read can be written and read back" (position: u8, byte: u8) {
