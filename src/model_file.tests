@@ -86,9 +86,14 @@ fn decode_in_16_mb(file: [u8]) {
   tasks.isolated(limits: tasks.Limits { memory: 16 << 20 }, () => { _ = decode(file) })
 }
 
-test "a small file that repeats a long substance is refused without filling memory" {
-  file = with_tables([[0], table_of(100_000, [0, 0]), [0]])
-  expect decode_in_16_mb(file) fails Damaged.invalid(:duplicate("substance", _))
+test "a small file that repeats a long name is refused without filling memory, in any table" {
+  count = 100_000
+  (what, file) = each(
+    ("unit", with_tables([table_of(count, concat([[0, 0], 1.0.bits().le_bytes()])), [0], [0]])),
+    ("substance", with_tables([[0], table_of(count, [0, 0]), [0]])),
+    ("process", with_tables([[0], [0], table_of(count, [0; 6])])),
+  )
+  expect decode_in_16_mb(file) fails Damaged.invalid(:duplicate(found, _)) and found == what
 }
 
 test "whatever is read can be written and read back" (position: u8, byte: u8) {
