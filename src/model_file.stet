@@ -113,21 +113,21 @@ fn read_model(body: [u8]) -> Model {
   _ = reader.bytes(magic.size + 1)
   pool = read_pool(edit reader)
 
-  var units = List<Unit>()
+  var units = List<Unit>(), unit_names = Keys { what: "unit" }
   for _ in 0..reader.varint_size() {
-    name = read_label(edit reader, pool)
+    name = unit_names.read(edit reader, pool)
     dimension = read_label(edit reader, pool)
     units.push(Unit { name, dimension, scale: F64.from_bits(reader.le64()) })
   }
 
-  var substances = List<Substance>()
+  var substances = List<Substance>(), substance_names = Keys { what: "substance" }
   for _ in 0..reader.varint_size() {
-    name = read_label(edit reader, pool)
+    name = substance_names.read(edit reader, pool)
     substances.push(Substance { name, unit: reader.varint_size() })
   }
 
-  var processes = List<Process>()
-  for _ in 0..reader.varint_size() { processes.push(read_process(edit reader, pool)) }
+  var processes = List<Process>(), ids = Keys { what: "process" }
+  for _ in 0..reader.varint_size() { processes.push(read_process(edit reader, pool, edit ids)) }
 
   if not reader.is_at_end() { fail Damaged.malformed(reader.position()) }
   Model.new(units, substances, processes)
@@ -150,8 +150,18 @@ fn read_label(edit reader: Cursor, pool: [Text]) -> Text {
   pool.get(reader.varint_size()) else fail Damaged.malformed(offset)
 }
 
-fn read_process(edit reader: Cursor, pool: [Text]) -> Process {
-  id = read_label(edit reader, pool)
+// The names that tell one table's records apart. `Model.new` refuses a repeat too, but by then a
+// small file could have filled memory with copies of one long name.
+type Keys { what: Text, seen: Set<Text> = Set() }
+
+fn Keys.read(edit self, edit reader: Cursor, pool: [Text]) -> Text {
+  key = read_label(edit reader, pool)
+  if not @seen.add(key) { fail model.Invalid.duplicate(@what, key) }
+  key
+}
+
+fn read_process(edit reader: Cursor, pool: [Text], edit ids: Keys) -> Process {
+  id = ids.read(edit reader, pool)
   name = read_label(edit reader, pool)
   unit = reader.varint_size()
   offset = reader.position()
