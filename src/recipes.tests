@@ -19,6 +19,12 @@ test "amounts are converted to the unit of what they measure" {
   expect recipe.emissions == [Term { target: 0, amount: 250.0 }]
 }
 
+test "an amount isn't lost between two units that are very far apart" {
+  units = "unit speck mass 1e-200\nunit galaxy mass 1e200\nsubstance dust galaxy\n"
+  [dust] = steel_recipe(units + "emits 1e300 speck dust").emissions else panic("it was lost")
+  expect (dust.amount / 1e-100 - 1.0).abs() <= 1e-15
+}
+
 test "repeats are added up, and what comes to nothing is dropped" {
   expect steel_recipe("emits 1 kg CH4\nemits 2 kg CO2\nemits 1 t CH4").emissions
     == [Term { target: 0, amount: 2.0 }, Term { target: 1, amount: 1001.0 }]
