@@ -1,3 +1,4 @@
+import random
 import ./listing
 
 const header = """
@@ -23,6 +24,20 @@ test "an amount isn't lost between two units that are very far apart" {
   units = "unit speck mass 1e-200\nunit galaxy mass 1e200\nsubstance dust galaxy\n"
   [dust] = steel_recipe(units + "emits 1e300 speck dust").emissions else panic("it was lost")
   expect (dust.amount / 1e-100 - 1.0).abs() <= 1e-15
+}
+
+test "a conversion is right whenever its answer is an ordinary number" (seed: u64) {
+  var rng = random.new(seed)
+  [amount, given, expected] =
+    List.filled_by(3, _ => 600.0 * rng.float() - 300.0) else panic("three")
+  magnitude = amount + given - expected
+  if magnitude.abs() > 300.0 { return }
+
+  units =
+    [given, expected].map(power => Unit { name: "u", dimension: "mass", scale: 10.0.pow(power) })
+  converted = convert(Exchange { target: 0, amount: 10.0.pow(amount), unit: 0 }, units, 1, "", "")
+  expect (converted.amount.log10() - magnitude).abs() <= 1e-12
+  expect convert(Exchange { target: 0, amount: 0.0, unit: 0 }, units, 1, "", "").amount == 0.0
 }
 
 test "repeats are added up, and what comes to nothing is dropped" {
