@@ -78,7 +78,16 @@ fn convert(exchange: Exchange, units: [Unit], to: Size, process: Str, target: St
     fail IncompatibleUnits { process, target, given, expected }
   }
 
-  Term { target: exchange.target, amount: exchange.amount * (given.scale / expected.scale) }
+  Term { target: exchange.target, amount: rescaled(exchange.amount, given.scale, expected.scale) }
+}
+
+// Returns amount * (from / to). The exponents are kept apart, since the ratio alone may be too
+// large or too small for a float where the answer isn't.
+fn rescaled(amount: F64, from: F64, to: F64) -> F64 {
+  (fraction, exponent) = amount.frexp()
+  (from_fraction, from_exponent) = from.frexp()
+  (to_fraction, to_exponent) = to.frexp()
+  (fraction * (from_fraction / to_fraction)).ldexp(exponent + from_exponent - to_exponent)
 }
 
 // Adds up the terms that have the same target, and drops those that come to nothing.
