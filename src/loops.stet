@@ -123,6 +123,8 @@ pub type Circuit { links: List<List<Term>>, surpluses: List<F64>, order: List<u3
 
 fn Circuit.new(links: [List<Term>]) -> Circuit fails Unsolvable {
   members = List.filled_by(links.size, member => member)
+
+  // allow(slow-guard): checking the members once costs less than the search itself
   order = graph_of(links).postorder(members).reversed()
   var circuit = Circuit { links: [], surpluses: [], order }
   for member, outgoing in links {

@@ -108,6 +108,10 @@ fn fold(input: Path, output: Path, tolerance: Tolerance) {
 
   claim before io.save(path, _, _) { io.is_same_file(input, path) returned false }
   claim before io.save(path, _, _) { is_printed_to(path) returned false }
+
+  // It writes no file but the output, and never reports success without having saved that.
+  claim before io.save(path, _, _) { path == output }
+  claim if succeeds { io.save(output, _, _) returned _ }
   claim never uses files except [files.read, io.save]
 
   if io.is_same_file(input, output) { fail BadOutput.is_input }
