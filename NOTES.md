@@ -4,7 +4,7 @@
 1. **What is "just one confidential supplier"?** A supplier is taken to be one confidential process, since the file doesn't say who owns what. A figure gets a warning if only one confidential recipe lists it, and also if all of it reaches the customer through one supplier, direct or not, whose footprint it then gives away. A figure to which one supplier gives 99% and another 1% gets none. Should it? Two rarer cases get none either, and finding them would take a solve for each supplier or each input:
    - A folded input to which other purchases add less than 1e-12, by way of a supplier that they share with the main one.
    - A folded emission that's an indirect supplier's footprint only because another's is fully offset, where the two have a confidential supplier in common.
-2. **When does a name "survive"?** Here, whenever any string of the new file contains it, even inside a longer word, so a confidential `oil` clashes with a public `Boiler`. That errs toward refusing. The command never rewords a public name by itself.
+2. **When does a name "survive"?** Here, whenever any string of the new file contains it, even inside a longer word, so a confidential `oil` clashes with a public `Boiler`. That errs toward refusing. But a part of a name isn't a match, and nor are its words run together, so `Acme` and `AcmeSteel` may stay when `Acme Steel` goes. Should they? The command never rewords a public name by itself.
 3. **May a process consume a negative amount,** as some models do for a by-product? Here it may not. A credit is written as a negative emission.
 
 ## Rules that must always hold
@@ -17,11 +17,12 @@
 
 ## Other rules
 - The search for names ignores case, accents, invisible characters such as a zero-width space, and whether words are joined by spaces, hyphens or underscores. A longer number isn't a match, so `p12` may stay when `p1` goes. Only strings are searched, since a very short identifier may appear in a number's bytes by chance.
-- The search's tables may take 4 GB, which is enough for several hundred thousand confidential processes. With more, the fold is refused.
+- The search's tables take up to a kilobyte for each byte of the confidential names and identifiers, and the fold is refused if they'd pass 4 GB. That's several hundred thousand short names, or about 100,000 long ones in mixed alphabets.
 - A customer's own share of a figure doesn't count as a second supplier, and nor does an amount of zero. Nor do other suppliers whose shares together come to no more than 1e-12 of all that the suppliers add to the figure, with credits counted as emissions, as when they cancel out.
 - In the reduced model, each amount is in the unit of its product or substance, repeats are added up, zeros are dropped and lists are in table order. That goes for untouched processes too, so that they look no different.
 - Units and substances that the reduced model doesn't use are dropped.
 - A loop that passed through a confidential process may leave a product consuming some of itself.
 - `pack` and `show` accept incompatible units and runaway loops, since they add nothing up. `fold` and `totals` refuse them anywhere in the model, even in a process that nobody buys from.
 - A loop that keeps no more than 1e-12 of what it makes counts as consuming all of it. A loop of more than 5,000 processes is also refused if it doesn't settle in 20,000 rounds, which happens when it gives back more than about 99.8% each round.
-- For a total below 1e-200, the tolerance is relative to 1e-200.
+- For the tolerance, one process's lines for a substance are added up first, so only a net credit counts as an emission. For a total below 1e-200, the tolerance is relative to 1e-200.
+- An amount too small for a double, below about 5e-324 as written or once converted, counts as zero.
