@@ -1,3 +1,4 @@
+import random { Rng }
 import ./listing
 
 fn is_found(label: Str, secret: Str) -> Bool {
@@ -94,6 +95,125 @@ test "the search agrees with a plain one" (secrets: [Name], first: Name, second:
   }
 
   expect was_found == expected
+}
+
+test "no space, punctuation or symbol hides a name, in either string" {
+  for code in 0..0x110000 {
+    char = Char.of(u32(code)) else continue
+    if not char.is_space() and not unicode.is_punctuation_or_symbol(char) { continue }
+
+    // Some symbols, such as Ⓐ, are just another way to write letters.
+    if loose_spelling("{char}").chars.any(unicode.is_letter) { continue }
+    expect is_found("xAcmeSteelx", "{char}Acme{char}Steel{char}")
+    expect is_found("x{char}Acme{char}Steel{char}x", "AcmeSteel")
+  }
+}
+
+// `reads_as` is what's left without case, accents and invisible characters. A space ends a word.
+table Glyph | text: Str  | reads_as: Str {
+  a         | "a"        | "a"
+  capital_a | "Á"        | "a"
+  circled_a | "Ⓐ"        | "a"
+  b         | "b"        | "b"
+  zhe       | "Ж"        | "ж"
+  steel     | "鋼"       | "鋼"
+  ki        | "कि"       | "कि"
+  ku        | "कु"        | "कु"
+  one       | "1"        | "1"
+  wide_one  | "１"       | "1"
+  two       | "2"        | "2"
+  tamil_one | "௧"        | "௧"
+  invisible | "\u{200b}" | ""
+  accent    | "\u{1dc4}" | ""
+  space     | " "        | " "
+  hyphen    | "-"        | " "
+  period    | "."        | " "
+  dash      | "—"        | " "
+  trademark | "™"        | " "
+}
+
+fn written(glyphs: [Glyph]) -> Text { glyphs.map(glyph => glyph.text).join("") }
+
+fn words_of(glyphs: [Glyph]) -> List<Text> {
+  glyphs.map(glyph => glyph.reads_as).join("").words().map(word => copy word)
+}
+
+fn would_join_numbers(before: Str, after: Str) -> Bool {
+  ["1", "2", "௧"].any(digit => before.ends_with(digit))
+    and ["1", "2", "௧"].any(digit => after.starts_with(digit))
+}
+
+fn plainly_run_together(words: [Text]) -> Text {
+  var run = ""
+  for word in words {
+    run += if would_join_numbers(run, word) { "/{word}" } else { word }
+  }
+
+  run
+}
+
+// The rule for words, as README.md gives it.
+fn plainly_respells(label: [Text], secret: [Text]) -> Bool {
+  if secret.is_empty() { return false }
+  run = plainly_run_together(secret)
+  for first, word in label {
+    for (at, _) in unicode.char_indices(word) {
+      after = word[at..].strip_prefix(run) else continue
+      if not would_join_numbers(word[..at], run) and not would_join_numbers(run, after) {
+        return true
+      }
+    }
+
+    for last in first..label.size {
+      if plainly_run_together(label[first..last + 1]) == run { return true }
+    }
+  }
+
+  false
+}
+
+fn random_glyphs(edit rng: Rng, min_count: Size, max_count: Size) -> List<Glyph> {
+  count = rng.between(min_count, max_count)
+  List.filled_by(count, _ => Glyph.all[rng.below(Glyph.all.size)])
+}
+
+// The same name or nearly, with its words divided differently and something on either side.
+fn respelled(edit rng: Rng, name: [Glyph]) -> List<Glyph> {
+  var glyphs = random_glyphs(edit rng, 0, 2)
+  for glyph in name {
+    alike = Glyph.all.filter(other => other.reads_as == glyph.reads_as)
+    if rng.chance(if glyph.reads_as == " " { 0.5 } else { 0.95 }) {
+      glyphs.push(alike[rng.below(alike.size)])
+    }
+
+    if rng.chance(0.2) { glyphs.push(:period) }
+    if rng.chance(0.1) { glyphs.extend(random_glyphs(edit rng, 1, 1)) }
+  }
+
+  glyphs + random_glyphs(edit rng, 0, 2)
+}
+
+test "a name is found exactly when it's there as written, loosely or word for word" (seed: u64) {
+  var rng = random.new(seed)
+  for _ in 0..50 {
+    // One name begins the other, so that a longer one that doesn't count may hide one that does.
+    name = random_glyphs(edit rng, 2, 5)
+    longer = name + random_glyphs(edit rng, 0, 3)
+    label = respelled(edit rng, longer)
+    expected = [name, longer].any(secret => {
+      loose = loose_spelling(written(secret))
+      plainly_mentions(written(label), written(secret))
+        or (not loose.is_empty() and plainly_mentions(loose_spelling(written(label)), loose))
+        or plainly_respells(words_of(label), words_of(secret))
+    })
+
+    var was_found = false
+    check_labels([written(name), written(longer)], [written(label)]) catch :found(_, _) {
+      was_found = true
+    }
+
+    expect was_found == expected
+  }
 }
 
 test "every kind of string is searched, for both the name and the identifier" {
