@@ -4,19 +4,20 @@
 1. **What is "just one confidential supplier"?** A supplier is taken to be one confidential process, since the file doesn't say who owns what. A figure gets a warning if only one confidential recipe lists it, and also if all of it reaches the customer through one supplier, direct or not, whose footprint it then gives away. A figure to which one supplier gives 99% and another 1% gets none. Should it? Two rarer cases get none either, and finding them would take a solve for each supplier or each input:
    - A folded input to which other purchases add less than 1e-12, by way of a supplier that they share with the main one.
    - A folded emission that's an indirect supplier's footprint only because another's is fully offset, where the two have a confidential supplier in common.
-2. **When does a name "survive"?** Here, whenever any string of the new file contains it, even inside a longer word, so a confidential `oil` clashes with a public `Boiler`. That errs toward refusing. But a part of a name isn't a match, and nor are its words run together, so `Acme` and `AcmeSteel` may stay when `Acme Steel` goes. Should they? The command never rewords a public name by itself.
-3. **May a process consume a negative amount,** as some models do for a by-product? Here it may not. A credit is written as a negative emission.
+2. **May a process consume a negative amount,** as some models do for a by-product? Here it may not. A credit is written as a negative emission.
 
 ## Rules that must always hold
 1. Every product that remains keeps each of its totals, within the stated tolerance.
-2. No removed process's name or identifier is in the file that I share.
+2. No removed process's name or identifier is in the file that I share, as written or respelled in the ways that README.md gives.
 3. I'm warned about every folded figure that comes from just one confidential supplier.
 4. Amounts in incompatible units are never added.
 5. A fold that's refused or interrupted leaves no partial or unchecked file, and my original is never overwritten.
 6. A damaged file is refused with a message, and never crashes the command.
 
 ## Other rules
-- The search for names ignores case, accents, invisible characters such as a zero-width space, and whether words are joined by spaces, hyphens or underscores. A longer number isn't a match, so `p12` may stay when `p1` goes. Only strings are searched, since a very short identifier may appear in a number's bytes by chance.
+- Only strings are searched for names, since a very short identifier may appear in a number's bytes by chance. The command never rewords a public name by itself.
+- A name with no letter or digit has no words, but is still refused where a string contains it.
+- An alphabet's own marks, such as Hindi vowel signs, are part of a word. A symbol that stands for letters, such as `Ⓐ` or `№`, counts as those letters, but `™` and `℠` only end a word, as `®` does.
 - The search's tables take up to a kilobyte for each byte of the confidential names and identifiers, and the fold is refused if they'd pass 4 GB. That's several hundred thousand short names, or about 100,000 long ones in mixed alphabets.
 - A customer's own share of a figure doesn't count as a second supplier, and nor does an amount of zero. Nor do other suppliers whose shares together come to no more than 1e-12 of all that the suppliers add to the figure, with credits counted as emissions, as when they cancel out.
 - In the reduced model, each amount is in the unit of its product or substance, repeats are added up, zeros are dropped and lists are in table order. That goes for untouched processes too, so that they look no different.

@@ -1,9 +1,8 @@
 // Looks for the removed processes' names and identifiers in the strings that remain, as in a public
 // product called "Frame from Halvorsen".
-import text_search
-import unicode
 import extra/multi_search
 import ./model { Model }
+import ./spelling { Spelling, loose_spelling, run_together }
 
 pub type Leak = found(secret: Text, label: Text) | too_many_secrets
 
@@ -32,6 +31,15 @@ spec fn is_between_digits(text: [u8], at: Int) -> Bool {
   0 < at < text.size and '0' <= text[at - 1] <= '9' and '0' <= text[at] <= '9'
 }
 
+// Like `mentions`, but only where the label's words leave room for a name.
+spec fn spells(label: Spelling, secret: [u8]) -> Bool {
+  secret.size > 0 and any at in 0..label.text.size { is_spelled_at(label, secret, at) }
+}
+
+spec fn is_spelled_at(label: Spelling, secret: [u8], at: Int) -> Bool {
+  is_mentioned_at(label.text, secret, at) and label.can_hold_name(at, at + secret.size)
+}
+
 // This goes through the tables itself, so that it doesn't depend on `Model.labels`.
 pub spec fn is_named_in(reduced: Model, secret: Str) -> Bool {
   (any unit in reduced.units {
@@ -54,13 +62,15 @@ pub spec fn names_no_removed_process(source: Model, reduced: Model) -> Bool {
 pub fn check(source: Model, reduced: Model) fails Leak {
   claim if succeeds { names_no_removed_process(source, reduced) }
 
-  // Nor is one there in another spelling. What `loose_spelling` ignores is only tested.
+  // Nor is one there in another spelling. The spellings themselves are only tested.
   claim if succeeds {
     every process in source.processes {
       if process.is_confidential {
         every label in reduced.labels() {
           not mentions(loose_spelling(label), loose_spelling(process.id))
             and not mentions(loose_spelling(label), loose_spelling(process.name))
+            and not spells(run_together(label), run_together(process.id).text)
+            and not spells(run_together(label), run_together(process.name).text)
         }
       }
     }
@@ -72,7 +82,9 @@ pub fn check(source: Model, reduced: Model) fails Leak {
       process.is_confidential and (process.id == secret or process.name == secret)
     })
       and (any other in reduced.labels() { other == label })
-      and (mentions(label, secret) or mentions(loose_spelling(label), loose_spelling(secret)))
+      and (mentions(label, secret)
+        or mentions(loose_spelling(label), loose_spelling(secret))
+        or spells(run_together(label), run_together(secret).text))
   }
 
   removed = source.processes.filter(process => process.is_confidential)
@@ -88,7 +100,7 @@ pub fn check(source: Model, reduced: Model) fails Leak {
   check_labels(secrets, labels)
 }
 
-// The exact search comes first, so that it doesn't depend on what the loose spelling drops.
+// The exact search comes first, so that it doesn't depend on what the other spellings drop.
 fn check_labels(secrets: [Str], labels: [Str]) fails Leak {
   claim if succeeds {
     every label in labels {
@@ -102,35 +114,39 @@ fn check_labels(secrets: [Str], labels: [Str]) fails Leak {
     }
   }
 
+  claim if succeeds {
+    every label in labels {
+      every secret in secrets { not spells(run_together(label), run_together(secret).text) }
+    }
+  }
+
   claim if fails :found(secret, label) {
     (any other in secrets { other == secret })
       and (any other in labels { other == label })
-      and (mentions(label, secret) or mentions(loose_spelling(label), loose_spelling(secret)))
+      and (mentions(label, secret)
+        or mentions(loose_spelling(label), loose_spelling(secret))
+        or spells(run_together(label), run_together(secret).text))
   }
 
-  found = search(secrets.map(secret => copy secret), labels.map(label => copy label))
-    else search(secrets.map(loose_spelling), labels.map(loose_spelling))
+  found = search(secrets.map(secret => copy secret), labels.map(label => Spelling { text: label }))
+    else search(
+      secrets.map(loose_spelling),
+      labels.map(label => Spelling { text: loose_spelling(label) }),
+    )
+    else search(secrets.map(secret => run_together(secret).text), labels.map(run_together))
   if found is some((secret, label)) { fail :found(secrets[secret], labels[label]) }
 }
 
-// Ignores case, accents and invisible characters, and whether words are joined by spaces, hyphens
-// or underscores.
-fn loose_spelling(text: Str) -> Text {
-  visible = unicode.split_where(text, unicode.is_default_ignorable).join("")
-  folded = text_search.fold(unicode.nfkc(visible))
-  unicode.words(folded.replace("-", " ").replace("_", " ")).join(" ")
-}
-
-// Returns the positions of a secret and of a label that mentions it, if there are any.
-fn search(secrets: [Text], labels: [Text]) -> (Size, Size)? fails Leak {
+// Returns the positions of a secret and of a label that spells it, if there are any.
+fn search(secrets: [Text], labels: [Spelling]) -> (Size, Size)? fails Leak {
   claim if succeeds and result is none {
     every label in labels {
-      every secret in secrets { not mentions(label, secret) }
+      every secret in secrets { not spells(label, secret) }
     }
   }
 
   claim if succeeds and result is some((secret, label)) {
-    secret < secrets.size and label < labels.size and mentions(labels[label], secrets[secret])
+    secret < secrets.size and label < labels.size and spells(labels[label], secrets[secret])
   }
 
   claim if fails { fails :too_many_secrets }
@@ -145,14 +161,14 @@ fn search(secrets: [Text], labels: [Text]) -> (Size, Size)? fails Leak {
 
   for position, label in labels {
     invariant every done in labels[..position] {
-      every secret in secrets { not mentions(done, secret) }
+      every secret in secrets { not spells(done, secret) }
     }
 
-    text = label.bytes
+    text = label.text.bytes
     var from = 0
     while searcher.find(text, from) is some(longest) {
       invariant 0 <= from <= text.size
-      invariant every secret in secrets { is_absent_before(text, secret, from) }
+      invariant every secret in secrets { is_absent_before(label, secret, from) }
 
       prove every secret in secrets {
         every at in from..longest.start { secret.size == 0 or not appears_at(text, secret, at) }
@@ -162,15 +178,15 @@ fn search(secrets: [Text], labels: [Text]) -> (Size, Size)? fails Leak {
         if appears_at(text, secret, longest.start) { longest.start + secret.size <= longest.end }
       }
 
-      if mention_end(text, longest.start, longest.end, known) is some(end) {
+      if mention_end(label, longest.start, longest.end, known) is some(end) {
         secret = secrets.find_where(each => each.bytes == text[longest.start..end])
           else panic("only secrets are known")
-        prove is_mentioned_at(text, secrets[secret], longest.start)
+        prove is_spelled_at(label, secrets[secret], longest.start)
         return (secret, position)
       }
 
       prove every secret in secrets {
-        secret.size == 0 or not is_mentioned_at(text, secret, longest.start)
+        secret.size == 0 or not is_spelled_at(label, secret, longest.start)
       } by {
         if secret.size > 0 and appears_at(text, secret, longest.start) {
           prove text[longest.start..longest.start + secret.size] == secret.bytes
@@ -185,35 +201,43 @@ fn search(secrets: [Text], labels: [Text]) -> (Size, Size)? fails Leak {
       every at in from..text.size { secret.size == 0 or not appears_at(text, secret, at) }
     }
 
-    prove every secret in secrets { not mentions(text, secret) }
+    prove every secret in secrets { not spells(label, secret) }
   }
 
   none
 }
 
-spec fn is_absent_before(text: [u8], secret: [u8], end: Int) -> Bool {
-  secret.size == 0 or every at in 0..end { not is_mentioned_at(text, secret, at) }
+spec fn is_absent_before(label: Spelling, secret: [u8], end: Int) -> Bool {
+  secret.size == 0 or every at in 0..end { not is_spelled_at(label, secret, at) }
 }
 
-// Where the longest secret that starts here ends inside a number, a shorter one may still count.
-fn mention_end(text: [u8], start: Size, last_end: Size, secrets: Set<List<u8>>) -> Size? {
-  require start <= last_end <= text.size
+// Where the longest secret that starts here ends in the wrong place, a shorter one may still count.
+fn mention_end(label: Spelling, start: Size, last_end: Size, secrets: Set<List<u8>>) -> Size? {
+  require start <= last_end <= label.text.size
 
   claim if result is some(end) {
     start < end <= last_end
-      and not is_between_digits(text, start)
-      and not is_between_digits(text, end)
+      and not is_between_digits(label.text, start)
+      and not is_between_digits(label.text, end)
+      and label.can_hold_name(start, end)
   }
 
-  claim if result is none and not is_between_digits(text, start) {
+  claim if result is none and not is_between_digits(label.text, start) {
     every end in start + 1..last_end + 1 {
-      is_between_digits(text, end) or not secrets.has(text[start..end])
+      is_between_digits(label.text, end)
+        or not label.can_hold_name(start, end)
+        or not secrets.has(label.text.bytes[start..end])
     }
   }
 
+  text = label.text.bytes
   if splits_number(text, start) { return none }
   for end in reverse start + 1..last_end + 1 {
-    if not splits_number(text, end) and secrets.has(text[start..end]) { return end }
+    if not splits_number(text, end)
+        and label.can_hold_name(start, end)
+        and secrets.has(text[start..end]) {
+      return end
+    }
   }
 
   none

@@ -1,4 +1,5 @@
 import random { Rng }
+import unicode
 import ./listing
 
 fn is_found(label: Str, secret: Str) -> Bool {
@@ -30,6 +31,32 @@ test "no invisible character hides a name, wherever it is in either string" {
     marked = ["{char}Müller AG", "Mu{char}\u{308}ller AG", "Müller {char} AG", "Müller AG{char}"]
     for name in marked { expect loose_spelling(name) == loose_spelling("Müller AG") }
   }
+}
+
+test "words that are run together count inside one word, or as whole words" {
+  expect is_found("MyAcmeSteelFrame", "Acme Steel") and is_found("an Ac me-Ste.el", "Acme Steel")
+  expect not is_found("Al coating", "Alcoa") and not is_found("Bikes 1", "s1")
+  expect not is_found("Acme", "Acme Steel") and not is_found("Acme Steels", "AcmeSteel")
+  expect is_found("РусСталь", "Рус Сталь") and is_found("山田・製鋼", "山田製鋼")
+  expect is_found("नयाटाटास्टीलफ्रेम", "टाटा स्टील") and not is_found("टूटी स्टूल", "टाटा स्टील")
+}
+
+test "running words together neither joins two numbers nor splits one" {
+  expect is_found("sup1.2", "sup-1-2") and is_found("sup1.2", "sup-1")
+  expect not is_found("sup12", "sup-1-2") and not is_found("sup-1-2", "sup12")
+  expect not is_found("sup1012", "sup-101") and not is_found("sup௧௨", "sup-௧")
+  expect not is_found("sup௧௨", "sup-௧-௨") and is_found("sup௧.௨", "sup-௧-௨")
+}
+
+test "a trademark sign isn't part of a name's words" {
+  sign = each("®", "™", "℠")
+  expect is_found("Acme Steel frame", "Acme Steel{sign}")
+  expect is_found("Acme{sign} Steel{sign}", "AcmeSteel")
+}
+
+test "a name with no letter or digit has no words to find" {
+  expect not is_found("a + b", "***") and not is_found("+++", "***") and not is_found("कि", "*ि")
+  expect is_found("a *** b", "***")
 }
 
 test "a longer number isn't a mention, and doesn't hide one" {
