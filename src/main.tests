@@ -69,6 +69,17 @@ test "a reader that goes away ends the tool with 141" with scenarios {
   })
 }
 
+test "a fold whose reader goes away saves the model, and ends quietly with 141" with scenarios {
+  with_model(bicycle, () => {
+    warnings = run_command("fold in expected").stderr
+    process = scenarios.start_command("fold in out")
+    process.close_output()
+    expect process.wait_for_exit(1m) == 141
+    expect process.stderr() == warnings
+    expect read_file_bytes("out") == read_file_bytes("expected")
+  })
+}
+
 test "fold writes the reduced model, compares the totals and warns" with scenarios {
   with_model(bicycle, () => {
     stdout = """

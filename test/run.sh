@@ -23,6 +23,17 @@ test ! -e unwarned.sfp
 "$PROGRAM" fold shared.sfp again.sfp > report 2> /dev/full
 cmp shared.sfp again.sfp
 
+# If only the comparison is lost, the new file stays, and the error says so.
+echo earlier > replaced.sfp
+code=0
+"$PROGRAM" fold full.sfp replaced.sfp > /dev/full 2> error || code=$?
+test "$code" = 2
+cmp shared.sfp replaced.sfp
+if ! grep -q '^footfold: .*the reduced model was saved.*the disk is full$' error; then
+  echo "the error doesn't say both that the model was saved and what went wrong"
+  exit 1
+fi
+
 # A link is another name for the input, so it mustn't be written either.
 ln -s full.sfp link.sfp
 cp full.sfp original.sfp
