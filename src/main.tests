@@ -1,6 +1,6 @@
 // These tests run the real main on a simulated machine.
 import random
-import system { FakeDisk }
+import system { FakeDisk, FakeStdout }
 import server/scenarios { CommandResult, read_file_bytes, run_command, write_file }
 import ./samples
 
@@ -132,6 +132,42 @@ test "nothing is saved if any warning is lost"
   Stderr.write.answer_next(:failed(:full))
   expect fold("in", "out", 1e-9) fails io.Error { path: "standard error", reason: :full, .. }
   expect not Fs.files.has("out")
+}
+
+// Says whether the output is no longer the file that the test began with.
+fn is_replaced() -> Bool { io.read("out") != "earlier".bytes }
+
+test "no error of fold hides that the output was replaced, or says that it was saved if it wasn't"
+    with Fs, Disk, FileInfo, FileControl = FakeDisk.new(), Stdout, Console = FakeStdout.new() {
+  io.save("in", model_file.encode(listing.parse(bicycle)))
+  io.save("out", "earlier")
+  Fs.failing_changes = [each(0..12)]
+  Stderr.write.answer_next(each(:done, :failed(:full)))
+  Stdout.lost = each(true, false)
+
+  fold("in", "out", each(1e-9, 0.0)) catch e {
+    if "{e}".contains("the reduced model was saved") {
+      Disk.restart(0)
+      expect is_replaced()
+    } else {
+      expect not is_replaced() or "{e}".contains("may have been replaced")
+      expect Stdout.flush never called
+    }
+
+    return
+  }
+
+  expect not Stdout.lost
+}
+
+test "nor does an error of pack hide that the output was replaced"
+    with Fs, Disk, FileInfo, FileControl = FakeDisk.new() {
+  io.save("in.txt", bicycle)
+  io.save("out", "earlier")
+  Fs.failing_changes = [each(0..12)]
+  pack("in.txt", "out") catch e {
+    expect not is_replaced() or "{e}".contains("may have been replaced")
+  }
 }
 
 test "folding a reduced model changes nothing" with scenarios {
