@@ -13,6 +13,7 @@
 4. Amounts in incompatible units are never added.
 5. A fold that's refused or interrupted leaves no partial or unchecked file, and my original is never overwritten.
 6. A damaged file is refused with a message, and never crashes the command.
+7. An error says that the reduced model was saved only if it was.
 
 ## Other rules
 - Only strings are searched for names, since a very short identifier may appear in a number's bytes by chance. The command never rewords a public name by itself.

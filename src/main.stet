@@ -35,6 +35,19 @@ BadOutput is Shown {
   fn text(self) -> Text { @message }
 }
 
+// A user takes an error to mean that the output is as it was, so these say otherwise.
+type LateFailure = comparison_lost(io.Error) | save_in_doubt(io.Error)
+
+LateFailure is Shown {
+  fn text(self) -> Text {
+    match self {
+      :comparison_lost(cause) =>
+        "the reduced model was saved, but the comparison couldn't be printed: {cause}"
+      :save_in_doubt(cause) => "{cause}, and the file may have been replaced"
+    }
+  }
+}
+
 // Whether what's printed goes to this file or pipe too. A device such as /dev/null keeps nothing.
 fn is_printed_to(path: Path) -> Bool {
   io.stat(path)?.kind != :char_device
@@ -42,6 +55,14 @@ fn is_printed_to(path: Path) -> Bool {
 }
 
 fn read_model(path: Path) -> Model { model_file.decode(io.read(path)) }
+
+// A failing disk may report its error after the new file has taken the old one's place.
+fn save(path: Path, bytes: [u8]) {
+  io.save(path, bytes) catch io.Error(cause) {
+    if cause.reason is :other { fail LateFailure.save_in_doubt(cause) }
+    fail cause
+  }
+}
 
 // `io.print_error` won't do here, since it ignores a write that fails.
 fn print_warnings(source: Model, warnings: [Warning]) {
@@ -114,6 +135,10 @@ fn fold(input: Path, output: Path, tolerance: Tolerance) {
   claim if succeeds { io.save(output, _, _) returned _ }
   claim never uses files except [files.read, io.save]
 
+  // A failure says that the model was saved if it was, and only then.
+  claim if fails and io.save(_, _, _) returned _ { fails LateFailure(:comparison_lost(_)) }
+  claim if fails LateFailure(:comparison_lost(_)) { io.save(output, _, _) returned _ }
+
   if io.is_same_file(input, output) { fail BadOutput.is_input }
   if is_printed_to(output) { fail BadOutput.is_printed }
   source = read_model(input)
@@ -126,11 +151,13 @@ fn fold(input: Path, output: Path, tolerance: Tolerance) {
 
   // The warnings come first, so that an interrupted run can't leave the file without them.
   print_warnings(source, folded.warnings)
-  io.save(output, file)
+  save(output, file)
   io.with_stdout(add => {
     for product in products { add(report.comparison_table(source, product)) }
     add(report.summary(source, products, folded.warnings.size, tolerance))
-  })
+  }) catch io.Error(cause) {
+    fail LateFailure.comparison_lost(cause)
+  }
 }
 
 fn pack(input: Path, output: Path) {
@@ -138,7 +165,7 @@ fn pack(input: Path, output: Path) {
   claim never uses files except [files.read, io.save]
 
   if io.is_same_file(input, output) { fail BadOutput.is_input }
-  io.save(output, model_file.encode(listing.parse(io.read_text(input))))
+  save(output, model_file.encode(listing.parse(io.read_text(input))))
 }
 
 fn show(input: Path) {
@@ -171,7 +198,7 @@ fn main() -> u8 {
 
   command = cli.read<Command>("footfold") catch e { return cli.report(e) }
   run(command) catch e {
-    exit_code: u8 = if e is io.Error(_) | BadOutput(_) { 2 } else { 1 }
+    exit_code: u8 = if e is io.Error(_) | BadOutput(_) | LateFailure(_) { 2 } else { 1 }
     return io.report(exit_code, "footfold: {system.unquoted_line("{e}")}")
   }
 
