@@ -1,10 +1,7 @@
 # Notes
 
 ## Open questions about the spec
-1. **What is "just one confidential supplier"?** A supplier is taken to be one confidential process, since the file doesn't say who owns what. A figure gets a warning if only one confidential recipe lists it, and also if all of it reaches the customer through one supplier, direct or not, whose footprint it then gives away. A figure to which one supplier gives 99% and another 1% gets none. Should it? Two rarer cases get none either, and finding them would take a solve for each supplier or each input:
-   - A folded input to which other purchases add less than 1e-12, by way of a supplier that they share with the main one.
-   - A folded emission that's an indirect supplier's footprint only because another's is fully offset, where the two have a confidential supplier in common.
-2. **May a process consume a negative amount,** as some models do for a by-product? Here it may not. A credit is written as a negative emission.
+None.
 
 ## Rules that must always hold
 1. Every product that remains keeps each of its totals, within the stated tolerance.
@@ -16,10 +13,13 @@
 7. An error says that the reduced model was saved only if it was.
 
 ## Other rules
+- A process may not consume a negative amount. A credit is written as a negative emission.
+- A figure gets a warning if only one confidential recipe lists it, and also if all of it reaches the customer through one supplier, direct or not, whose footprint it then gives away.
 - Only strings are searched for names, since a very short identifier may appear in a number's bytes by chance. The command never rewords a public name by itself.
 - A name with no letter or digit has no words, but is still refused where a string contains it.
 - An alphabet's own marks, such as Hindi vowel signs, are part of a word. A symbol that stands for letters, such as `Ⓐ` or `№`, counts as those letters, but `™` and `℠` only end a word, as `®` does.
 - The search's tables take up to a kilobyte for each byte of the confidential names and identifiers, and the fold is refused if they'd pass 4 GB. That's several hundred thousand short names, or about 100,000 long ones in mixed alphabets.
+- The search is slow where a string nearly matches long names at hundreds of places. 5,000 public names like `ab ab ab …`, of 1,000 bytes each, take about 3 seconds against `abab…a`.
 - A customer's own share of a figure doesn't count as a second supplier, and nor does an amount of zero. Nor do other suppliers whose shares together come to no more than 1e-12 of all that the suppliers add to the figure, with credits counted as emissions, as when they cancel out.
 - In the reduced model, each amount is in the unit of its product or substance, repeats are added up, zeros are dropped and lists are in table order. That goes for untouched processes too, so that they look no different.
 - Units and substances that the reduced model doesn't use are dropped.
