@@ -11,10 +11,18 @@ None.
 5. A fold that's refused or interrupted leaves no partial or unchecked file, and my original is never overwritten.
 6. A damaged file is refused with a message, and never crashes the command.
 7. An error says that the reduced model was saved only if it was.
+8. A file written with `--strict` has no exposed figure.
+9. Blending keeps every remaining product's totals, within the tolerance.
+10. No confidential process's company is named in the file that I share.
 
 ## Other rules
 - A process may not consume a negative amount. A credit is written as a negative emission.
-- A figure gets a warning if only one confidential recipe lists it, and also if all of it reaches the customer through one supplier, direct or not, whose footprint it then gives away.
+- A supplier is all the confidential processes that have exactly the same company, or one that has none. A public process is never part of a supplier, whoever runs it.
+- A figure gets a warning if only one supplier's recipes list it, and also if all of it reaches the customer through one supplier, direct or not, whose footprint it then gives away. Each route may pass through a different process of that supplier.
+- If all of a figure passes through several suppliers, the warning names the one that's in front of the others, or else the first in the model.
+- With `--max-share`, a figure also gets a warning if one supplier's part is more than that share of all the parts, signs ignored, either by whose recipe lists it or by whom the customer bought from. A part has to pass the limit by over 1e-12 of that sum, so that rounding can't turn a tie, such as 0.1 + 0.2 against 0.3, into a warning.
+- `--blend` replaces the public products that an exposed process's suppliers consume with their totals in the original model. Those count as listed by the supplier that consumed them, and the process is judged again.
+- `--strict` prints the warnings and refuses the fold if there are any. A fold that's refused for another reason gives that reason, and no warnings.
 - Only strings are searched for names, since a very short identifier may appear in a number's bytes by chance. The command never rewords a public name by itself.
 - A name with no letter or digit has no words, but is still refused where a string contains it.
 - An alphabet's own marks, such as Hindi vowel signs, are part of a word. A symbol that stands for letters, such as `Ⓐ` or `№`, counts as those letters, but `™` and `℠` only end a word, as `®` does.
