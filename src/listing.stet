@@ -10,6 +10,7 @@ pub type Problem =
   | not_a_number(Text)
   | undeclared(what: Text, name: Text)
   | outside_process
+  | second_company(process: Text)
 
 pub Mistake is Shown {
   fn text(self) -> Text {
@@ -19,6 +20,7 @@ pub Mistake is Shown {
       :not_a_number(word) => "{word} isn't a number"
       :undeclared(what, name) => "the {what} {name} isn't declared"
       :outside_process => "this has to follow a process"
+      :second_company(process) => "the process {process} already has a company"
     }
 
     "line {@line_number}: {reason}"
@@ -26,7 +28,8 @@ pub Mistake is Shown {
 }
 
 const statement_forms = "unit NAME DIMENSION SCALE, substance NAME UNIT, "
-  + "[confidential] process ID UNIT NAME, uses AMOUNT UNIT ID, emits AMOUNT UNIT SUBSTANCE"
+  + "[confidential] process ID UNIT NAME, company NAME, "
+  + "uses AMOUNT UNIT ID, emits AMOUNT UNIT SUBSTANCE"
 
 pub fn parse(text: Str) -> Model {
   // A loop has to name a process before it's declared, so the names are collected first.
@@ -83,6 +86,11 @@ fn Draft.add(edit self, words: [Str]) {
       is_confidential = words[0] == "confidential"
       @processes.push(Process { id, name, unit: @unit_names.find(unit), is_confidential })
     }
+    ["company", name] => {
+      edit process = @processes.last() else fail Problem.outside_process
+      if process.company is not none { fail Problem.second_company(process.id) }
+      process.company = name
+    }
     ["uses", amount, unit, id] => {
       input = @exchange(@process_ids.find(id), amount, unit)
       edit process = @processes.last() else fail Problem.outside_process
@@ -121,6 +129,7 @@ pub fn render(source: Model) -> Text {
   for at, process in source.processes {
     keyword = if process.is_confidential { "confidential process" } else { "process" }
     text.add("\n{keyword} {ids[at]} {units[process.unit]} {shlex.quote(process.name)}\n")
+    if process.company is some(company) { text.add("  company {shlex.quote(company)}\n") }
     for input in process.inputs {
       text.add("  uses {input.amount} {units[input.unit]} {ids[input.target]}\n")
     }

@@ -28,13 +28,30 @@ test "a listing is read, and written back the same" {
   expect render(parse("# A comment's here.\n\n" + sample.replace("\n", "\r\n"))) == sample
 }
 
+test "a company may be anywhere among its process's lines, and is written first" {
+  first = sample.replace("  uses 1500", "  company 'Acme Steel'\n  uses 1500")
+  last = sample.replace("\nconfidential", "company \"Acme Steel\"\nconfidential")
+  parsed = parse(each(first, last))
+  expect parsed.processes.map(process => process.company) == [some("Acme Steel"), none]
+  expect render(parsed) == first
+}
+
+test "a process has one company at most, whose name is like any other" {
+  expect parse(sample + "company Acme\ncompany {each("Acme", "Other")}") fails Mistake {
+    line_number: 13,
+    problem: :second_company("ore"),
+  }
+
+  expect parse(sample + "company {each("''", "x".repeat(1001))}") fails model.Invalid.bad_label
+}
+
 test "any name and amount survive being written" (name: Text, amount: F64) {
   if not model.is_label(name) or not amount.is_finite() { return }
   emission = Exchange { target: 0, amount, unit: 0 }
   original = Model.new(
     [Unit { name, dimension: name, scale: 1.0 }],
     [Substance { name, unit: 0 }],
-    [Process { id: name, name, unit: 0, emissions: [emission] }],
+    [Process { id: name, name, unit: 0, company: each(none, some(name)), emissions: [emission] }],
   )
   expect parse(render(original)).processes == original.processes
 }
@@ -56,5 +73,7 @@ test "a mistake is reported with its line" {
   expect problem_on_second_line("uses 1 kg b") == :undeclared("process", "b")
   expect problem_on_second_line("emits 1 kg a") == :undeclared("substance", "a")
   expect problem_on_second_line("uses 1 kg a") == :outside_process
+  expect problem_on_second_line("company Acme") == :outside_process
+  expect problem_on_second_line(each("company", "company Acme Steel")) == :bad_statement
   expect parse(sample + "process ore g Ore") fails model.Invalid.duplicate("process", "ore")
 }

@@ -22,6 +22,7 @@ pub data Process {
   name: Text,
   unit: Size,
   is_confidential: Bool = false,
+  company: Text? = none,
   inputs: List<Exchange> = [],
   emissions: List<Exchange> = [],
 }
@@ -108,6 +109,9 @@ pub fn Model.labels(self) -> List<Str> {
   claim every unit in @units { result.has(unit.name) and result.has(unit.dimension) }
   claim every substance in @substances { result.has(substance.name) }
   claim every process in @processes { result.has(process.id) and result.has(process.name) }
+  claim every process in @processes {
+    if process.company is some(company) { result.has(company) }
+  }
 
   all_labels(@units, @substances, @processes)
 }
@@ -132,6 +136,17 @@ fn all_labels(units: [Unit], substances: [Substance], processes: [Process]) -> L
     + substances.map(substance => substance.name[..])
     + processes.map(process => process.id[..])
     + processes.map(process => process.name[..])
+    + companies(processes)
+}
+
+// The company of each process that has one, with repeats.
+pub fn companies(processes: [Process]) -> List<Str> {
+  var names = List<Str>()
+  for process in processes {
+    if process.company is some(company) { names.push(company) }
+  }
+
+  names
 }
 
 fn check_unique(what: Str, names: [Str]) fails Invalid {

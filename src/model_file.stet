@@ -7,8 +7,15 @@ import leb128
 import ./model { Exchange, Model, Process, Substance, Unit }
 
 const magic = "SFPM"
-const version: u8 = 1
 const checksum_size = 4
+
+// Only a model that has companies gets the later version, so older programs can read all the rest.
+const first_version: u8 = 1
+const company_version: u8 = 2
+
+// The bits of a process's flags.
+const confidential_flag: u8 = 1
+const company_flag: u8 = 2
 
 pub type Damaged =
   | not_a_model
@@ -21,7 +28,8 @@ pub Damaged is Shown {
   fn text(self) -> Text {
     match self {
       :not_a_model => "this isn't a model file"
-      :unknown_version(number) => "the file has version {number}, and only {version} is known"
+      :unknown_version(number) =>
+        "the file has version {number}, and only {first_version} and {company_version} are known"
       :bad_checksum => "the file is damaged or cut short: its checksum is wrong"
       :malformed(offset) => "the file is malformed at byte {offset}"
       :invalid(reason) => "{reason}"
@@ -50,13 +58,21 @@ pub fn encode(source: Model) -> List<u8> {
     put_size(edit tables, pool.position_of(process.id))
     put_size(edit tables, pool.position_of(process.name))
     put_size(edit tables, process.unit)
-    tables.push(if process.is_confidential { 1 } else { 0 })
+    flags: u8 = if process.is_confidential { confidential_flag } else { 0 }
+    if process.company is some(company) {
+      tables.push(flags | company_flag)
+      put_size(edit tables, pool.position_of(company))
+    } else {
+      tables.push(flags)
+    }
+
     put_exchanges(edit tables, process.inputs)
     put_exchanges(edit tables, process.emissions)
   }
 
   var file = copy magic.bytes
-  file.push(version)
+  has_companies = source.processes.any(process => process.company is not none)
+  file.push(if has_companies { company_version } else { first_version })
   pool.write_to(edit file)
   file.extend(tables)
   file.put_le32(crc.crc32(0, file))
@@ -94,11 +110,12 @@ pub fn decode(file: [u8]) -> Model fails Damaged {
   claim never panics
 
   if not file.starts_with(magic) or file.size <= magic.size + checksum_size { fail :not_a_model }
-  if file[magic.size] != version { fail :unknown_version(file[magic.size]) }
+  version = file[magic.size]
+  if version != first_version and version != company_version { fail :unknown_version(version) }
   body = file[..file.size - checksum_size]
   if file.le32(body.size) != crc.crc32(0, body) { fail :bad_checksum }
 
-  read_model(body) catch e {
+  read_model(body, version) catch e {
     match e {
       cursor.Error(error) => fail :malformed(error.offset)
       model.Invalid(reason) => fail :invalid(reason)
@@ -108,7 +125,7 @@ pub fn decode(file: [u8]) -> Model fails Damaged {
 }
 
 // Lists grow as their records are read, so a false count can't make it allocate much.
-fn read_model(body: [u8]) -> Model {
+fn read_model(body: [u8], version: u8) -> Model {
   var reader = cursor.new(body)
   _ = reader.bytes(magic.size + 1)
   pool = read_pool(edit reader)
@@ -127,7 +144,9 @@ fn read_model(body: [u8]) -> Model {
   }
 
   var processes = List<Process>(), ids = Keys { what: "process" }
-  for _ in 0..reader.varint_size() { processes.push(read_process(edit reader, pool, edit ids)) }
+  for _ in 0..reader.varint_size() {
+    processes.push(read_process(edit reader, version, pool, edit ids))
+  }
 
   if not reader.is_at_end() { fail Damaged.malformed(reader.position()) }
   Model.new(units, substances, processes)
@@ -160,20 +179,25 @@ fn Keys.read(edit self, edit reader: Cursor, pool: [Text]) -> Text {
   key
 }
 
-fn read_process(edit reader: Cursor, pool: [Text], edit ids: Keys) -> Process {
+fn read_process(edit reader: Cursor, version: u8, pool: [Text], edit ids: Keys) -> Process {
   id = ids.read(edit reader, pool)
   name = read_label(edit reader, pool)
   unit = reader.varint_size()
   offset = reader.position()
-  is_confidential = match reader.u8() {
-    0 => false
-    1 => true
-    else => fail Damaged.malformed(offset)
+  flags = reader.u8()
+  known_flags = if version == first_version {
+    confidential_flag
+  } else {
+    confidential_flag | company_flag
   }
+
+  if (flags & ~known_flags) != 0 { fail Damaged.malformed(offset) }
+  is_confidential = (flags & confidential_flag) != 0
+  company: Text? = if (flags & company_flag) != 0 { read_label(edit reader, pool) } else { none }
 
   inputs = read_exchanges(edit reader)
   emissions = read_exchanges(edit reader)
-  Process { id, name, unit, is_confidential, inputs, emissions }
+  Process { id, name, unit, is_confidential, company, inputs, emissions }
 }
 
 fn read_exchanges(edit reader: Cursor) -> List<Exchange> {

@@ -46,8 +46,29 @@ test "the layout, worked by hand" {
   expect decode(sealed(sample_body())).processes == sample().processes
 }
 
+// A file of the second version, with one process, whose flags are at byte 34.
+fn company_file(flags: u8, company: u8) -> List<u8> {
+  sealed(concat([
+    "SFPM\u{2}",
+    "\u{3}kg\u{0}ore\u{0}Acme\u{0}",
+    [1, 0, 0, 0, 0, 0, 0, 0, 0, 0xf0, 0x3f],
+    [0],
+    [1, 1, 1, 0, flags, company, 0, 0],
+  ]))
+}
+
+test "the layout with a company, worked by hand" {
+  (flags, is_confidential) = each((u8(2), false), (u8(3), true))
+  ore = Process { id: "ore", name: "ore", unit: 0, is_confidential, company: "Acme" }
+  source = Model.new([Unit { name: "kg", dimension: "kg", scale: 1.0 }], [], [ore])
+  expect encode(source) == company_file(flags, 2)
+  expect decode(company_file(flags, 2)).processes == [ore]
+  expect decode(company_file(flags + 4, 2)) fails :malformed(34)
+  expect decode(company_file(flags, 3)) fails :malformed(35)
+}
+
 test "a file that's cut short, or has any bit flipped, is refused" {
-  file = encode(sample())
+  file = each(encode(sample()), company_file(3, 2))
   for offset in 0..file.size {
     expect decode(file[..offset]) fails _
     for bit in 0..8 {
@@ -60,7 +81,8 @@ test "a file that's cut short, or has any bit flipped, is refused" {
 
 test "a malformed file is refused even if its checksum is right" {
   expect decode(with_byte(0, 'X')) fails :not_a_model
-  expect decode(with_byte(4, 2)) fails :unknown_version(2)
+  expect decode(with_byte(4, 3)) fails :unknown_version(3)
+  expect decode(with_byte(4, 0)) fails :unknown_version(0)
   expect decode(with_byte(6, 0xff)) fails :malformed(6)
   expect decode(with_byte(6, '\n')) fails :invalid(:bad_label)
   expect decode(with_byte(23, 4)) fails :malformed(23)
