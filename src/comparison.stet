@@ -168,6 +168,7 @@ fn paired_totals(source: Model, reduced: Model) -> List<Product> {
         and reduced.processes[at].id == source.processes[kept].id
         and reduced.processes[at].name == source.processes[kept].name
         and not reduced.processes[at].is_confidential
+        and reduced.processes[at].company is none
     }
 
     invariant every at, product in products {
@@ -181,6 +182,7 @@ fn paired_totals(source: Model, reduced: Model) -> List<Product> {
       panic("folding keeps the public products, in order")
     }
 
+    if twin.company is not none { panic("folding keeps no company") }
     if reduced.units[twin.unit] != source.units[process.unit] {
       panic("folding keeps each product's unit")
     }

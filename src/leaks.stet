@@ -1,5 +1,5 @@
-// Looks for the removed processes' names and identifiers in the strings that remain, as in a public
-// product called "Frame from Halvorsen".
+// Looks for the removed processes' names, identifiers and companies in the strings that remain, as
+// in a public product called "Frame from Halvorsen".
 import extra/multi_search
 import ./model { Model }
 import ./spelling { Spelling, loose_spelling, run_together }
@@ -47,14 +47,18 @@ pub spec fn is_named_in(reduced: Model, secret: Str) -> Bool {
   })
     or (any substance in reduced.substances { mentions(substance.name, secret) })
     or (any process in reduced.processes {
-      mentions(process.id, secret) or mentions(process.name, secret)
+      mentions(process.id, secret)
+        or mentions(process.name, secret)
+        or (process.company is some(company) and mentions(company, secret))
     })
 }
 
 pub spec fn names_no_removed_process(source: Model, reduced: Model) -> Bool {
   every process in source.processes {
     if process.is_confidential {
-      not is_named_in(reduced, process.id) and not is_named_in(reduced, process.name)
+      not is_named_in(reduced, process.id)
+        and not is_named_in(reduced, process.name)
+        and (if process.company is some(company) { not is_named_in(reduced, company) })
     }
   }
 }
@@ -76,10 +80,22 @@ pub fn check(source: Model, reduced: Model) fails Leak {
     }
   }
 
+  claim if succeeds {
+    every process in source.processes {
+      if process.is_confidential and process.company is some(company) {
+        every label in reduced.labels() {
+          not mentions(loose_spelling(label), loose_spelling(company))
+            and not spells(run_together(label), run_together(company).text)
+        }
+      }
+    }
+  }
+
   // It never makes a leak up.
   claim if fails :found(secret, label) {
     (any process in source.processes {
-      process.is_confidential and (process.id == secret or process.name == secret)
+      process.is_confidential
+        and (process.id == secret or process.name == secret or process.company == secret)
     })
       and (any other in reduced.labels() { other == label })
       and (mentions(label, secret)
@@ -88,12 +104,17 @@ pub fn check(source: Model, reduced: Model) fails Leak {
   }
 
   removed = source.processes.filter(process => process.is_confidential)
-  secrets = removed.map(process => process.id[..]) + removed.map(process => process.name[..])
+  secrets = removed.map(process => process.id[..])
+    + removed.map(process => process.name[..])
+    + model.companies(removed)
   labels = reduced.labels()
   prove every process in source.processes {
     if process.is_confidential {
       (any secret in secrets { secret == process.id })
         and (any secret in secrets { secret == process.name })
+        and (if process.company is some(company) {
+          any secret in secrets { secret == company }
+        })
     }
   }
 

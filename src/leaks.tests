@@ -243,15 +243,16 @@ test "a name is found exactly when it's there as written, loosely or word for wo
   }
 }
 
-test "every kind of string is searched, for both the name and the identifier" {
-  source = listing.parse("unit kg mass 1\nconfidential process s-7 kg Acme")
-  secret = each("s-7", "Acme")
+test "every kind of string is searched, for the name, the identifier and the company" {
+  source = listing.parse("unit kg mass 1\nconfidential process s-7 kg Acme\ncompany Meridian")
+  secret = each("s-7", "Acme", "Meridian")
   line = each(
     "unit {secret} mass 1",
     "unit t {secret} 1",
     "substance {secret} kg",
     "process {secret} kg A",
     "process a kg {secret}",
+    "process a kg A\ncompany {secret}",
   )
   expect check(source, listing.parse("unit kg mass 1\n{line}")) fails :found(_, _)
   check(source, listing.parse("unit kg mass 1\nprocess a kg A"))

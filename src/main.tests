@@ -299,6 +299,42 @@ test "a removed name is refused with other spacing or punctuation" with scenario
   })
 }
 
+test "a confidential process's company is a removed name" with scenarios {
+  text = """
+    unit kg mass 1
+    unit item count 1
+    substance CO2 kg
+    process frame item "Frame by MeridianMetals"
+      uses 2 kg s1
+    confidential process s1 kg "North plant"
+      company "Meridian Metals"
+      emits 3 kg CO2
+    """
+  with_model(text, () => {
+    expect run_command("fold in out") == refusal(
+      1,
+      "the confidential \"Meridian Metals\" would survive in \"Frame by MeridianMetals\": rename one of them",
+    )
+    expect read_file_bytes("out") is none
+  })
+}
+
+test "the shared file records no company, even a public process's" with scenarios {
+  // The grid's company is in its name, and the fuel's also runs a confidential process.
+  text = bicycle
+    .replace("\"Grid power\"", "\"Grid power\"\ncompany Grid")
+    .replace("\"Fuel oil\"", "\"Fuel oil\"\ncompany Meridian")
+    .replace("\"Okafor tires\"", "\"Okafor tires\"\ncompany Meridian")
+  with_model(bicycle, () => {
+    write_file("companies.txt", text)
+    expect run_command("pack companies.txt companies") == CommandResult {}
+    expect run_command("show companies").stdout.contains("'Grid power'\n  company Grid\n")
+    expect run_command("fold companies out").exit_code == 0
+    expect run_command("fold in expected").exit_code == 0
+    expect read_file_bytes("out") == read_file_bytes("expected")
+  })
+}
+
 test "strings that only resemble a removed name may stay" with scenarios {
   text = """
     unit kg mass 1

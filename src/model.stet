@@ -127,6 +127,7 @@ pub spec fn keeps_public_processes(source: Model, reduced: Model) -> Bool {
       reduced.processes[at].id == source.processes[position].id
         and reduced.processes[at].name == source.processes[position].name
         and not reduced.processes[at].is_confidential
+        and reduced.processes[at].company is none
     }
 }
 
@@ -141,6 +142,14 @@ fn all_labels(units: [Unit], substances: [Substance], processes: [Process]) -> L
 
 // The company of each process that has one, with repeats.
 pub fn companies(processes: [Process]) -> List<Str> {
+  claim every process in processes {
+    if process.company is some(company) { result.has(company) }
+  }
+
+  claim every name in result {
+    any process in processes { process.company == name }
+  }
+
   var names = List<Str>()
   for process in processes {
     if process.company is some(company) { names.push(company) }

@@ -15,6 +15,7 @@ pub fn model_of(source: Model, survivors: [Survivor]) -> Model {
     result.processes[at].id == source.processes[survivor.position].id
       and result.processes[at].name == source.processes[survivor.position].name
       and not result.processes[at].is_confidential
+      and result.processes[at].company is none
   }
 
   var emitted = Set<Size>(), used_units = Set<Size>()
