@@ -1,18 +1,17 @@
 // Finds the folded figures that give away something about a single confidential supplier.
 part exposure_proofs
 
-import graph
 import ./recipes { Term }
 
-// What one confidential supplier's recipe adds to one of a customer's figures. `gross` is the same
-// with that recipe's credits counted as emissions, and `gateways` explains the last field.
-pub data Contribution { target: Size, amount: F64, gross: F64, supplier: Size, gateway: Size }
+// What one confidential process's recipe adds to one of a customer's figures. `gross` is the same
+// with that recipe's credits counted as emissions. suppliers.stet explains the last two fields.
+pub data Contribution { target: Size, amount: F64, gross: F64, supplier: Size, gateways: [Size] }
 
 // Less than this share of the amounts that were added may be just rounding error, and hides nobody.
 const max_residue = 1e-12
 
 pub type Exposure =
-  | only_from(Size)     // The other confidential recipes add nothing to the figure.
+  | only_from(Size)     // The other suppliers' recipes add nothing to the figure.
   | only_through(Size)  // Several do, but the sum is still this one supplier's footprint.
 
 // Takes the contributions to one figure. The customer's own share doesn't hide a supplier's, since
@@ -24,51 +23,76 @@ pub fn of(parts: [Contribution]) -> Exposure? {
     == every part in parts { part.supplier == parts[0].supplier }
   claim if result is some(:only_from(supplier)) { supplier == parts[0].supplier }
   claim if result is some(:only_through(supplier)) {
-    every part in parts { part.gateway == supplier }
+    every part in parts { part.gateways.has(supplier) }
   }
 
   // Whoever the supplier is, it never stands alone behind a figure that has no warning.
   claim if result is none {
     every supplier: Size {
       (any part in parts { part.supplier != supplier })
-        and (any part in parts { part.gateway != supplier })
+        and (any part in parts { not part.gateways.has(supplier) })
     }
   }
 
   first = parts[0]
   if parts.all(part => part.supplier == first.supplier) { return :only_from(first.supplier) }
-  if parts.all(part => part.gateway == first.gateway) { return :only_through(first.gateway) }
+  for gateway in first.gateways {
+    if parts.all(part => part.gateways.has(gateway)) { return :only_through(gateway) }
+  }
 
   none
 }
 
 // Finds a supplier that stands alone because what the others add cancels out, or is lost in the
-// rounding. Each supplier has at most one of the contributions. `purchases` divides the same figure
-// among the direct suppliers, or is empty.
+// rounding. `purchases` divides the same figure among the direct suppliers, or is empty.
 fn despite_others(parts: [Contribution], purchases: [Term]) -> Exposure? {
   residue = parts.sum(part => part.gross * max_residue)
-  by_supplier = parts.map(part => Term { target: part.supplier, amount: part.amount })
-  if sole_source(by_supplier, residue) is some(supplier) { return :only_from(supplier) }
+  by_supplier = summed(parts.map(part => Term { target: part.supplier, amount: part.amount }))
+    .filter(share => share.amount != 0.0)
+  if sole_source(by_supplier, total_of(by_supplier), residue) is some(supplier) {
+    return :only_from(supplier)
+  }
 
-  by_gateway = recipes.merged(parts.map(part => Term { target: part.gateway, amount: part.amount }))
-  :only_through(try (sole_source(by_gateway, residue) else sole_source(purchases, residue)))
+  var passing = List<Term>()
+  for part in parts {
+    for gateway in part.gateways { passing.push(Term { target: gateway, amount: part.amount }) }
+  }
+
+  // A part that has several gateways is in each one's share, so then those add up to too much.
+  is_overlapping = passing.size > parts.size
+  by_gateway = recipes.merged(passing)
+  total = total_of(if is_overlapping { by_supplier } else { by_gateway })
+  if sole_source(by_gateway, total, residue) is some(supplier) { return :only_through(supplier) }
+
+  :only_through(try sole_source(purchases, total_of(purchases), residue))
 }
 
-// The supplier without whose share the rest come to no more than `residue`, if there is one.
-fn sole_source(shares: [Term], residue: F64) -> Size? {
-  total = shares.sum(share => share.amount)
+// Adds up each supplier's shares. It keeps their order, which decides who is named in a tie.
+pub fn summed(shares: [Term]) -> List<Term> {
+  var sums = Map<Size, F64>()
+  for share in shares { sums.get_or_insert(share.target, 0.0) += share.amount }
+  sums.map((target, amount) => Term { target, amount })
+}
+
+fn total_of(shares: [Term]) -> F64 { shares.sum(share => share.amount) }
+
+// The supplier without whose share the rest of `total` is no more than `residue`, if there is one.
+fn sole_source(shares: [Term], total: F64, residue: F64) -> Size? {
   closest = try shares.min_by(share => (total - share.amount).abs())
   if (total - closest.amount).abs() <= residue { closest.target } else { none }
 }
 
-// Whether `part` adds to its figure, and all else that does has its supplier, or its gateway.
+// Whether `part` adds to its figure, and all else that does has its supplier, or one of its
+// gateways.
 pub spec fn stands_alone(part: Contribution, all: [Contribution]) -> Bool {
   part.amount != 0.0
     and ((every other in all {
       other.target != part.target or other.amount == 0.0 or other.supplier == part.supplier
     })
-      or (every other in all {
-        other.target != part.target or other.amount == 0.0 or other.gateway == part.gateway
+      or (any gateway in part.gateways {
+        every other in all {
+          other.target != part.target or other.amount == 0.0 or other.gateways.has(gateway)
+        }
       }))
 }
 
@@ -129,33 +153,3 @@ pub fn exposed_figures(
 
   exposed
 }
-
-// Returns the gateway of each process that a customer's purchases reach along `links`. That's the
-// first process that every route to it passes through, which is itself if they share no other.
-pub fn gateways(links: [List<Term>], purchases: [Term]) -> Map<Size, Size> {
-  // The graph has only what's reached, so that its cost doesn't depend on the rest of the model.
-  reached = graph.reachable(targets(purchases), process => targets(links[process])).keys()
-  var nodes = Map<Size, Size>()
-  for node, process in reached { nodes[process] = node }
-
-  customer = reached.size
-  routes = graph.Graph.filled_by(customer + 1, (edges, node) => {
-    outgoing = if node == customer { purchases } else { links[reached[node]][..] }
-    for link in outgoing { edges.add(nodes[link.target]) }
-  })
-
-  // In this tree, a node is below those that every route to it passes through.
-  tree = routes.dominators(customer).tree
-  var found = Map<Size, Size>()
-  for gateway in tree.successors(customer) {
-    var pending: List<u32> = [gateway]
-    while pending.pop() is some(node) {
-      found[reached[node]] = reached[gateway]
-      pending.extend(tree.successors(node))
-    }
-  }
-
-  found
-}
-
-fn targets(terms: [Term]) -> List<Size> { terms.map(term => term.target) }

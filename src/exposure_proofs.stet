@@ -22,5 +22,7 @@ proof fn lone_part_is_exposed(part: Contribution, figure: [Contribution], all: [
   }
 
   claim (every each in figure { each.supplier == figure[0].supplier })
-    or (every each in figure { each.gateway == figure[0].gateway })
+    or (any gateway in part.gateways {
+      every each in figure { each.gateways.has(gateway) }
+    })
 }

@@ -6,6 +6,7 @@ import ./model { Model, keeps_public_processes }
 import ./network { Network }
 import ./rebuild { Survivor }
 import ./recipes { Recipe, Term }
+import ./suppliers
 import ./totals { Footprint, TooLarge }
 
 pub data Folded { reduced: Model, warnings: List<Warning> }
@@ -45,6 +46,7 @@ pub fn fold(source: Model) -> Folded {
 
   var chain = Network.new(source, links), survivors = List<Survivor>(), warnings = List<Warning>()
   footprints = totals.by_recipes(source, confidential_part)
+  supplier_of = suppliers.of(source)
   for customer, process in source.processes {
     invariant survivors.map(survivor => Int(survivor.position))
       == range_list(0, customer).filter(at => not source.processes[at].is_confidential)
@@ -52,17 +54,20 @@ pub fn fold(source: Model) -> Folded {
     if process.is_confidential { continue }
     own = all_recipes[customer]
     purchases = confidential_inputs(source, own)
-    gateways = exposure.gateways(links, purchases)
+    gateways = suppliers.gateways(links, purchases, supplier_of)
 
     var inputs = List<Contribution>(), emissions = List<Contribution>()
     for demand in chain.spread(purchases) {
       recipe = all_recipes[demand.target]
-      gateway = gateways.get(demand.target) else panic("demand only goes where the links lead")
+      supplier = supplier_of[demand.target]
+      passed = gateways.get(demand.target) else panic("demand only goes where the links lead")
       inputs.extend(
-        contributions(public_inputs(source, recipe), demand, gateway, term => term.amount)
+        contributions(public_inputs(source, recipe), demand, supplier, passed, term => term.amount)
       )
       gross = gross_emissions[demand.target]
-      emissions.extend(contributions(recipe.emissions, demand, gateway, term => gross[term.target]))
+      emissions.extend(
+        contributions(recipe.emissions, demand, supplier, passed, term => gross[term.target])
+      )
     }
 
     recipe = Recipe {
@@ -78,7 +83,10 @@ pub fn fold(source: Model) -> Folded {
       warnings.push(Warning { customer, figure: :input(target), cause })
     }
 
-    for (target, cause) in exposure.exposed_figures(emissions, shares(purchases, footprints)) {
+    for (target, cause) in exposure.exposed_figures(
+      emissions,
+      shares(purchases, footprints, supplier_of),
+    ) {
       warnings.push(Warning { customer, figure: :emission(target), cause })
     }
   }
@@ -94,29 +102,37 @@ fn public_inputs(source: Model, recipe: Recipe) -> List<Term> {
   recipe.inputs.filter(input => not source.processes[input.target].is_confidential)
 }
 
-// For each substance, how much of it comes with each of these purchases.
-fn shares(purchases: [Term], footprints: [Footprint]) -> Map<Size, List<Term>> {
+// For each substance, how much of it comes with the purchases from each direct supplier.
+fn shares(
+  purchases: [Term],
+  footprints: [Footprint],
+  supplier_of: [Size],
+) -> Map<Size, List<Term>> {
   var by_substance = Map<Size, List<Term>>()
   for purchase in purchases {
     for total in footprints[purchase.target] {
-      share = Term { ..purchase, amount: purchase.amount * total.net }
+      share = Term { target: supplier_of[purchase.target], amount: purchase.amount * total.net }
       by_substance.get_or_insert(total.substance, []).push(share)
     }
   }
 
+  for _, edit figure in by_substance { figure = exposure.summed(figure) }
   by_substance
 }
 
 fn contributions(
   terms: [Term],
   demand: Term,
-  gateway: Size,
+  supplier: Size,
+  gateways: [Size],
   gross_of: fn(Term) -> F64,
 ) -> List<Contribution> {
+  from gateways
+
   terms.map(term => {
     amount = term.amount * demand.amount
     gross = gross_of(term) * demand.amount
-    Contribution { target: term.target, amount, gross, supplier: demand.target, gateway }
+    Contribution { target: term.target, amount, gross, supplier, gateways }
   })
 }
 

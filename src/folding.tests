@@ -235,13 +235,68 @@ test "a supplier that has its own suppliers is exposed, however many resell its 
   expect causes(buys_both, "uses 1 kg c", "uses 1 kg c", with_mine) == [:only_through(3)]
 }
 
-// The confidential processes that the customer would still need if `gone` closed down.
+test "two processes of one company don't hide each other" {
+  acme = "company Acme\n" + emits
+  expect causes(buys_both, acme, acme, "") == [:only_from(1)]
+  expect causes(buys_both, emits + "uses 1 kg c", acme, acme).is_empty()
+  expect causes(buys_both, "uses 1 kg c", acme, acme) == [:only_from(2)]
+  expect causes(buys_both, acme, acme + "uses 1 kg c", emits) == [:only_through(1)]
+  expect causes(buys_both + "uses 1 kg c", acme, acme, "emits 1e-13 kg CO2") == [:only_from(1)]
+}
+
+test "only exactly the same company counts, and only among confidential processes" {
+  acme = "company Acme\n" + emits
+  expect causes(buys_both, acme, "company {each("ACME", "'Acme '", "b")}\n" + emits, "").is_empty()
+  expect causes(buys_both, "company B\n" + emits, emits, "").is_empty()
+  expect causes(buys_both + acme, acme, "", "") == [:only_from(1)]
+}
+
+test "a company whose processes cancel out hides nobody" {
+  buys_all = buys_both + "uses 1 kg c"
+  expect causes(buys_all, "company Acme\n" + emits, "company Acme\nemits -1 kg CO2", emits)
+    == [:only_from(3)]
+}
+
+// These are processes 4 and 5.
+fn plants(first: Str, second: Str) -> Text {
+  "\nconfidential process d kg D\n{first}\nconfidential process e kg E\n{second}"
+}
+
+test "a company is exposed if each route passes through one of its processes" {
+  maker = "company Acme\nuses 1 kg c\n" + emits
+  expect causes(buys_both, "uses 1 kg d", "uses 1 kg e", emits + plants(maker, maker))
+    == [:only_through(4)]
+  expect causes(buys_both, "uses 1 kg d", "uses 1 kg e\nuses 1 kg c", emits + plants(maker, maker))
+    .is_empty()
+}
+
+test "buying something else from a supplier's supplier opens no route around it" {
+  // All the CO2 comes by way of b, though a's company also runs c.
+  upstream = "company Acme\nuses 1 kg d\n" + emits + plants(emits, "")
+  expect causes(buys_both, "company Acme", emits + "uses 1 kg c", upstream) == [:only_through(2)]
+}
+
+test "of two suppliers that a figure all passes through, the one in front is named" {
+  reseller = "company Acme\nuses 1 kg a"
+  buys = "uses 1 kg d\nuses 1 kg e"
+  expect causes(buys, emits + "uses 1 kg b", emits, plants(reseller, reseller))
+    == [:only_through(4)]
+}
+
+// The first confidential process that has the same company, or else this one.
+fn plain_supplier(source: Model, process: Size) -> Size {
+  company = source.processes[process].company else return process
+  source.processes.find_where(other => other.is_confidential and other.company == company)
+    else process
+}
+
+// The confidential processes that the customer would still need if the supplier `gone` closed down.
 fn upstream(source: Model, customer: Size, gone: Size?) -> Set<Size> {
   var reached = Set<Size>(), pending: List<Size> = [customer]
   while pending.pop() is some(process) {
     for input in source.processes[process].inputs {
       is_needed = input.amount > 0.0 and source.processes[input.target].is_confidential
-      if is_needed and input.target != gone and reached.add(input.target) {
+      if is_needed and plain_supplier(source, input.target) != gone and reached.add(input.target) {
         pending.push(input.target)
       }
     }
@@ -250,15 +305,18 @@ fn upstream(source: Model, customer: Size, gone: Size?) -> Set<Size> {
   reached
 }
 
-// For each confidential process that the customer needs, the supplier nearest to the customer
-// without which it wouldn't be needed. That may be the process itself.
-fn plain_gateways(source: Model, customer: Size) -> Map<Size, Size> {
+// For each confidential process that the customer needs, the suppliers without which it wouldn't be
+// needed. That leaves out a supplier that wouldn't be needed at all without some other one.
+fn plain_gateways(source: Model, customer: Size) -> Map<Size, List<Size>> {
   needed = upstream(source, customer, none).keys()
-  remaining =
-    needed.map(gone => (gone, upstream(source, customer, gone))).sorted_by(pair => pair.1.size)
-  Map.of(needed, process => {
-    (process, remaining.first_where(pair => not pair.1.has(process))?.0 else panic("it's listed"))
+  all = Set.of(needed.map(process => plain_supplier(source, process))).keys().sorted()
+  remaining = Map.of(all, gone => (gone, upstream(source, customer, gone)))
+  foremost = all.filter(supplier => {
+    own = needed.filter(process => plain_supplier(source, process) == supplier)
+    all.all(other => other == supplier or own.any(process => remaining[other].has(process)))
   })
+
+  Map.of(needed, process => (process, foremost.filter(gone => not remaining[gone].has(process))))
 }
 
 // How many units of each confidential product the customer needs for what it buys from one direct
@@ -291,22 +349,24 @@ fn lines_for(source: Model, process: Size, figure: Figure) -> List<F64> {
 }
 
 // A confidential process that adds to a figure.
-data Origin { process: Size, net: F64, gross: F64, gateway: Size }
+data Origin { process: Size, supplier: Size, net: F64, gross: F64, gateways: List<Size> }
 
 // `shares` has what each of the customer's purchases adds to the figure.
 fn plain_cause(origins: [Origin], shares: [Term], residue_share: F64) -> Exposure? {
-  if origins is [only] { return :only_from(only.process) }
-  gateways = Set.of(origins.map(origin => origin.gateway)).keys()
-  if gateways is [only] { return :only_through(only) }
+  if Set.of(origins.map(origin => origin.supplier)).keys() is [only] { return :only_from(only) }
+  gateways = Set.of(origins.flat_map(origin => copy origin.gateways)).keys().sorted()
+  for supplier in gateways {
+    if origins.all(origin => origin.gateways.has(supplier)) { return :only_through(supplier) }
+  }
 
   residue = residue_share * origins.sum(origin => origin.gross)
   for origin in origins {
-    others = origins.sum(other => if other.process == origin.process { 0.0 } else { other.net })
-    if others.abs() <= residue { return :only_from(origin.process) }
+    others = origins.sum(other => if other.supplier == origin.supplier { 0.0 } else { other.net })
+    if others.abs() <= residue { return :only_from(origin.supplier) }
   }
 
   for supplier in gateways {
-    others = origins.sum(other => if other.gateway == supplier { 0.0 } else { other.net })
+    others = origins.sum(other => if other.gateways.has(supplier) { 0.0 } else { other.net })
     if others.abs() <= residue { return :only_through(supplier) }
   }
 
@@ -336,10 +396,16 @@ fn expect_plain_warnings(source: Model) {
       origins = positions.filter_map(process => {
         lines = lines_for(source, process, figure)
         if lines.is_empty() { return none }
-        gateway = try gateways.get(process)
+        passed = try gateways.get(process)
         net = demand[process] * lines.sum()
         gross = demand[process] * lines.sum(line => line.abs())
-        some(Origin { process, net, gross, gateway })
+        some(Origin {
+          process,
+          supplier: plain_supplier(source, process),
+          net,
+          gross,
+          gateways: passed,
+        })
       })
 
       // Purchases are only weighed for emissions, since an input has no credits.
@@ -349,7 +415,7 @@ fn expect_plain_warnings(source: Model) {
         amount = needed.sum(
           origin => needs[origin.process] * lines_for(source, origin.process, figure).sum()
         )
-        some(Term { target: direct, amount })
+        some(Term { target: plain_supplier(source, direct), amount })
       })
 
       // Right at the limit of 1e-12, rounding decides which side a share falls on.
@@ -368,6 +434,23 @@ fn expect_plain_warnings(source: Model) {
 
 test "the warnings are those that a plain search finds" (seed: u64) {
   expect_plain_warnings(each(samples.random_model(seed), samples.model_with_shared_suppliers(seed)))
+}
+
+test "so are the warnings when companies run several processes" (seed: u64) {
+  shared = samples.model_with_shared_suppliers(seed)
+  source = each(samples.random_model(seed, 30), shared, samples.with_offset_supplier(shared, seed))
+  expect_plain_warnings(samples.with_companies(source, seed))
+}
+
+test "companies make no difference to the file, and take no warning away" (seed: u64) {
+  source = each(samples.random_model(seed), samples.model_with_shared_suppliers(seed))
+  (plain, grouped) = (fold(source), fold(samples.with_companies(source, seed)))
+  expect model_file.encode(grouped.reduced) == model_file.encode(plain.reduced)
+  for warning in plain.warnings {
+    expect grouped.warnings.any(
+      other => other.customer == warning.customer and other.figure == warning.figure
+    )
+  }
 }
 
 test "buying from a fully offset supplier too doesn't hide my only other one" (seed: u64) {

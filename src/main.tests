@@ -5,6 +5,7 @@ import server/scenarios { CommandResult, read_file_bytes, run_command, write_fil
 import ./samples
 
 const bicycle: Str = embed "../examples/bicycle.txt"
+const trailer: Str = embed "../examples/trailer.txt"
 
 // Runs a test's commands on a machine where the listing is in.txt, and its model file is `in`.
 fn with_model(text: Str, scene: fn()) {
@@ -122,6 +123,37 @@ test "a warning says when a figure only passes through one supplier" with scenar
     expect run_command("fold in out").stderr.contains(
       "emission of CO2 comes through just one confidential supplier, Halvorsen frames (sup-101)\n"
     )
+  })
+}
+
+// What a fold of the trailer example prints, given what it says about the removed processes.
+fn trailer_report(summary: Str) -> Text {
+  """
+    City bicycle (bicycle), per item
+                before  after  difference
+      CO2 (kg)    17.5   17.5           0
+    Cargo trailer (trailer), per item
+                before  after  difference
+      CO2 (kg)      10     10           0
+    Grid power (power), per kWh
+                before  after  difference
+      CO2 (kg)     0.5    0.5           0
+    Fuel oil (fuel), per kg
+                before  after  difference
+      CO2 (kg)     2.5    2.5           0
+    Removed 5 processes and kept 4, with {summary}
+    The largest relative difference is 0, and the tolerance is 1e-9.
+
+    """
+}
+
+const meridian_warning =
+  "warning: bicycle: the folded use of fuel comes from just one confidential supplier, Meridian\n"
+
+test "a warning gives a company's name alone" with scenarios {
+  with_model(trailer, () => {
+    expect run_command("fold in out")
+      == CommandResult { stdout: trailer_report("1 warning."), stderr: meridian_warning }
   })
 }
 

@@ -45,8 +45,9 @@ pub fn warning_line(source: Model, warning: Warning) -> Text {
   }
 
   supplier = source.processes[position]
+  name = supplier.company else "{supplier.name} ({supplier.id})"
   "warning: {source.processes[warning.customer].id}: the folded {what} comes {preposition} "
-    + "just one confidential supplier, {supplier.name} ({supplier.id})\n"
+    + "just one confidential supplier, {name}\n"
 }
 
 fn product_table(source: Model, process: Process, columns: [Text], rows: [List<Text>]) -> Text {

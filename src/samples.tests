@@ -147,6 +147,17 @@ pub fn with_offset_supplier(source: Model, seed: u64) -> Model {
   Model.new(units, source.substances, processes) catch e { panic("{e}") }
 }
 
+// The same model, with most of its processes run by a few companies.
+pub fn with_companies(source: Model, seed: u64) -> Model {
+  var rng = random.new(seed +% 1), processes = copy source.processes
+  count = rng.between(1, 1 + processes.size / 2)
+  for edit process in processes {
+    if rng.chance(0.8) { process.company = "Firm {rng.below(count)}" }
+  }
+
+  Model.new(source.units, source.substances, processes) catch e { panic("{e}") }
+}
+
 // Adds one tier at a time until that changes nothing. No sample needs as many tiers as it allows.
 pub fn settled(size: Size, next_tier: fn([F64]) -> List<F64>) -> List<F64> {
   var amounts = List.filled(size, 0.0)
