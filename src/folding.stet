@@ -2,12 +2,13 @@
 // each confidential product is needed, directly or through other confidential processes, and adds
 // that much of their recipes to the customer's own.
 import ./exposure { Contribution, Exposure }
+import ./ledgers { Need }
 import ./model { Model, keeps_public_processes }
 import ./network { Network }
 import ./rebuild { Survivor }
-import ./recipes { Recipe, Term }
+import ./recipes { Recipe, Term, confidential_inputs, public_inputs }
 import ./suppliers
-import ./totals { Footprint, TooLarge }
+import ./totals { TooLarge }
 
 pub data Folded { reduced: Model, warnings: List<Warning> }
 
@@ -36,16 +37,10 @@ pub fn fold(source: Model) -> Folded {
   })
 
   links = confidential_part.map(recipe => copy recipe.inputs)
-  gross_emissions = source.processes.map(process => {
-    if process.is_confidential {
-      recipes.gross_emissions(source, process)
-    } else {
-      Map<Size, F64>()
-    }
-  })
-
   var chain = Network.new(source, links), survivors = List<Survivor>(), warnings = List<Warning>()
-  footprints = totals.by_recipes(source, confidential_part)
+  input_ledger = ledgers.of_inputs(source, all_recipes)
+  emission_ledger =
+    ledgers.of_emissions(source, all_recipes, totals.by_recipes(source, confidential_part))
   supplier_of = suppliers.of(source)
   for customer, process in source.processes {
     invariant survivors.map(survivor => Int(survivor.position))
@@ -56,20 +51,15 @@ pub fn fold(source: Model) -> Folded {
     purchases = confidential_inputs(source, own)
     gateways = suppliers.gateways(links, purchases, supplier_of)
 
-    var inputs = List<Contribution>(), emissions = List<Contribution>()
-    for demand in chain.spread(purchases) {
-      recipe = all_recipes[demand.target]
-      supplier = supplier_of[demand.target]
-      passed = gateways.get(demand.target) else panic("demand only goes where the links lead")
-      inputs.extend(
-        contributions(public_inputs(source, recipe), demand, supplier, passed, term => term.amount)
-      )
-      gross = gross_emissions[demand.target]
-      emissions.extend(
-        contributions(recipe.emissions, demand, supplier, passed, term => gross[term.target])
-      )
-    }
+    needs = chain.spread(purchases).map(demand => Need {
+      process: demand.target,
+      amount: demand.amount,
+      supplier: supplier_of[demand.target],
+      gateways: gateways.get(demand.target) else panic("demand only goes where the links lead"),
+    })
 
+    inputs = input_ledger.contributions(needs)
+    emissions = emission_ledger.contributions(needs)
     recipe = Recipe {
       inputs: added(public_inputs(source, own), inputs),
       emissions: added(own.emissions, emissions),
@@ -78,62 +68,22 @@ pub fn fold(source: Model) -> Folded {
     if not is_finite(recipe) { fail TooLarge { process: process.id } }
     survivors.push(Survivor { position: customer, recipe })
 
-    // An input has no credits, so one purchase can't cancel out, and isn't worth a solve to weigh.
-    for (target, cause) in exposure.exposed_figures(inputs, Map()) {
+    for (target, cause) in exposure.exposed_figures(
+      inputs,
+      input_ledger.shares(purchases, supplier_of),
+    ) {
       warnings.push(Warning { customer, figure: :input(target), cause })
     }
 
     for (target, cause) in exposure.exposed_figures(
       emissions,
-      shares(purchases, footprints, supplier_of),
+      emission_ledger.shares(purchases, supplier_of),
     ) {
       warnings.push(Warning { customer, figure: :emission(target), cause })
     }
   }
 
   Folded { reduced: rebuild.model_of(source, survivors), warnings }
-}
-
-fn confidential_inputs(source: Model, recipe: Recipe) -> List<Term> {
-  recipe.inputs.filter(input => source.processes[input.target].is_confidential)
-}
-
-fn public_inputs(source: Model, recipe: Recipe) -> List<Term> {
-  recipe.inputs.filter(input => not source.processes[input.target].is_confidential)
-}
-
-// For each substance, how much of it comes with the purchases from each direct supplier.
-fn shares(
-  purchases: [Term],
-  footprints: [Footprint],
-  supplier_of: [Size],
-) -> Map<Size, List<Term>> {
-  var by_substance = Map<Size, List<Term>>()
-  for purchase in purchases {
-    for total in footprints[purchase.target] {
-      share = Term { target: supplier_of[purchase.target], amount: purchase.amount * total.net }
-      by_substance.get_or_insert(total.substance, []).push(share)
-    }
-  }
-
-  for _, edit figure in by_substance { figure = exposure.summed(figure) }
-  by_substance
-}
-
-fn contributions(
-  terms: [Term],
-  demand: Term,
-  supplier: Size,
-  gateways: [Size],
-  gross_of: fn(Term) -> F64,
-) -> List<Contribution> {
-  from gateways
-
-  terms.map(term => {
-    amount = term.amount * demand.amount
-    gross = gross_of(term) * demand.amount
-    Contribution { target: term.target, amount, gross, supplier, gateways }
-  })
 }
 
 fn added(own: [Term], parts: [Contribution]) -> List<Term> {

@@ -1,0 +1,96 @@
+// What each confidential process adds to one kind of figure, such as its customers' emissions.
+import ./exposure { Contribution }
+import ./model { Model }
+import ./recipes { Recipe, Term }
+import ./totals { Footprint }
+
+// `gross` is the amount with its credits counted as emissions.
+data Entry { target: Size, amount: F64, gross: F64 }
+
+// These are for one unit of a product. `listed` is from its own recipe, and `embodied` also counts
+// the confidential processes behind it. Both are empty for a public process.
+data Account { listed: List<Entry> = [], embodied: List<Term> = [] }
+
+pub type Ledger { accounts: List<Account> }
+
+// How much of a confidential product a customer needs, who supplies it, and by way of whom.
+pub data Need { process: Size, amount: F64, supplier: Size, gateways: [Size] }
+
+fn Ledger.new<E>(source: Model, account_of: fn(Size) -> Account fails E) -> Ledger fails E {
+  var accounts = List<Account>()
+  for at, process in source.processes {
+    accounts.push(if process.is_confidential { account_of(at) } else { Account {} })
+  }
+
+  Ledger { accounts }
+}
+
+// The public products that are consumed. An input has no credits, so one purchase can't cancel out,
+// and isn't worth a solve to weigh.
+pub fn of_inputs(source: Model, all_recipes: [Recipe]) -> Ledger {
+  Ledger.new(source, at => {
+    inputs = recipes.public_inputs(source, all_recipes[at])
+    Account {
+      listed: inputs.map(term => Entry {
+        target: term.target,
+        amount: term.amount,
+        gross: term.amount,
+      }),
+    }
+  })
+}
+
+// `footprints` has the totals of the confidential processes alone.
+pub fn of_emissions(source: Model, all_recipes: [Recipe], footprints: [Footprint]) -> Ledger {
+  Ledger.new(source, at => {
+    Account {
+      listed: emission_entries(source, all_recipes, at),
+      embodied: net_terms(footprints[at]),
+    }
+  })
+}
+
+fn emission_entries(source: Model, all_recipes: [Recipe], process: Size) -> List<Entry> {
+  gross = recipes.gross_emissions(source, source.processes[process])
+  all_recipes[process].emissions.map(term => Entry {
+    target: term.target,
+    amount: term.amount,
+    gross: gross[term.target],
+  })
+}
+
+fn net_terms(footprint: Footprint) -> List<Term> {
+  footprint.map(total => Term { target: total.substance, amount: total.net })
+}
+
+// Divides a customer's figures by whose recipe lists them.
+pub fn Ledger.contributions(self, needs: [Need]) -> List<Contribution> {
+  var parts = List<Contribution>()
+  for need in needs {
+    for entry in @accounts[need.process].listed {
+      parts.push(Contribution {
+        target: entry.target,
+        amount: entry.amount * need.amount,
+        gross: entry.gross * need.amount,
+        supplier: need.supplier,
+        gateways: need.gateways,
+      })
+    }
+  }
+
+  parts
+}
+
+// Divides each of a customer's figures by the supplier that it bought from directly.
+pub fn Ledger.shares(self, purchases: [Term], supplier_of: [Size]) -> Map<Size, List<Term>> {
+  var by_figure = Map<Size, List<Term>>()
+  for purchase in purchases {
+    for term in @accounts[purchase.target].embodied {
+      share = Term { target: supplier_of[purchase.target], amount: purchase.amount * term.amount }
+      by_figure.get_or_insert(term.target, []).push(share)
+    }
+  }
+
+  for _, edit shares in by_figure { shares = exposure.summed(shares) }
+  by_figure
+}
