@@ -10,9 +10,13 @@ pub data Contribution { target: Size, amount: F64, gross: F64, supplier: Size, g
 // Less than this share of the amounts that were added may be just rounding error, and hides nobody.
 const max_residue = 1e-12
 
+pub type Percent = F64 where 50.0 <= it <= 100.0, "must be from 50 to 100"
+
 pub type Exposure =
-  | only_from(Size)     // The other suppliers' recipes add nothing to the figure.
-  | only_through(Size)  // Several do, but the sum is still this one supplier's footprint.
+  | only_from(Size)       // The other suppliers' recipes add nothing to the figure.
+  | only_through(Size)    // Several do, but the sum is still this one supplier's footprint.
+  | mostly_from(Size)     // Its recipes list more of the figure than is allowed.
+  | mostly_through(Size)  // More than is allowed comes with what the customer buys from it.
 
 // Takes the contributions to one figure. The customer's own share doesn't hide a supplier's, since
 // whoever knows it can subtract it.
@@ -21,6 +25,7 @@ pub fn of(parts: [Contribution]) -> Exposure? {
 
   claim (result is some(:only_from(_)))
     == every part in parts { part.supplier == parts[0].supplier }
+  claim result is not some(:mostly_from(_) | :mostly_through(_))
   claim if result is some(:only_from(supplier)) { supplier == parts[0].supplier }
   claim if result is some(:only_through(supplier)) {
     every part in parts { part.gateways.has(supplier) }
@@ -43,12 +48,29 @@ pub fn of(parts: [Contribution]) -> Exposure? {
   none
 }
 
-// Finds a supplier that stands alone because what the others add cancels out, or is lost in the
-// rounding. `purchases` divides the same figure among the direct suppliers, or is empty.
-fn despite_others(parts: [Contribution], purchases: [Term]) -> Exposure? {
-  residue = parts.sum(part => part.gross * max_residue)
+// Judges a figure that several suppliers add to by how much each adds. `purchases` divides the same
+// figure among the direct suppliers, or is empty.
+fn by_amounts(parts: [Contribution], purchases: [Term], max_share: Percent) -> Exposure? {
   by_supplier = summed(parts.map(part => Term { target: part.supplier, amount: part.amount }))
     .filter(share => share.amount != 0.0)
+  if despite_others(parts, by_supplier, purchases) is some(exposure) { return exposure }
+  if main_source(by_supplier, max_share) is some(supplier) { return :mostly_from(supplier) }
+
+  :mostly_through(try main_source(purchases, max_share))
+}
+
+// The supplier whose share is more than `max_share` of them all, with their signs ignored. Rounding
+// mustn't lift one that's just at the limit over it.
+fn main_source(shares: [Term], max_share: Percent) -> Size? {
+  if max_share == 100.0 { return none }
+  limit = shares.sum(share => share.amount.abs()) * (max_share / 100.0 + max_residue)
+  shares.first_where(share => share.amount.abs() > limit)?.target
+}
+
+// Finds a supplier that stands alone because what the others add cancels out, or is lost in the
+// rounding.
+fn despite_others(parts: [Contribution], by_supplier: [Term], purchases: [Term]) -> Exposure? {
+  residue = parts.sum(part => part.gross * max_residue)
   if sole_source(by_supplier, total_of(by_supplier), residue) is some(supplier) {
     return :only_from(supplier)
   }
@@ -101,6 +123,7 @@ pub spec fn stands_alone(part: Contribution, all: [Contribution]) -> Bool {
 pub fn exposed_figures(
   contributions: [Contribution],
   purchases: Map<Size, List<Term>>,
+  max_share: Percent,
 ) -> List<(Size, Exposure)> {
   // No figure is missed whose contributions all come from one supplier, or all through one.
   claim every part in contributions {
@@ -146,7 +169,8 @@ pub fn exposed_figures(
     }
 
     target = figure[0].target
-    if (of(figure) else despite_others(figure, purchases.get(target) else [])) is some(exposure) {
+    if (of(figure) else by_amounts(figure, purchases.get(target) else [], max_share))
+        is some(exposure) {
       exposed.push((target, exposure))
     }
   }

@@ -1,7 +1,7 @@
 // Eliminates the confidential processes. For each customer that remains, it works out how much of
 // each confidential product is needed, directly or through other confidential processes, and adds
 // that much of their recipes to the customer's own.
-import ./exposure { Contribution, Exposure }
+import ./exposure { Contribution, Exposure, Percent }
 import ./ledgers { Need }
 import ./model { Model, keeps_public_processes }
 import ./network { Network }
@@ -10,6 +10,8 @@ import ./recipes { Recipe, Term, confidential_inputs, public_inputs }
 import ./suppliers
 import ./totals { TooLarge }
 
+pub data Protection { max_share: Percent = 100.0 }
+
 pub data Folded { reduced: Model, warnings: List<Warning> }
 
 // Its positions are in the source's numbering.
@@ -17,7 +19,7 @@ pub data Warning { customer: Size, figure: Figure, cause: Exposure }
 
 pub type Figure = input(Size) | emission(Size)
 
-pub fn fold(source: Model) -> Folded {
+pub fn fold(source: Model, protection: Protection = Protection {}) -> Folded {
   claim if succeeds {
     every process in source.processes { recipes.has_compatible_units(source, process) }
   }
@@ -38,7 +40,11 @@ pub fn fold(source: Model) -> Folded {
 
   links = confidential_part.map(recipe => copy recipe.inputs)
   var chain = Network.new(source, links), survivors = List<Survivor>(), warnings = List<Warning>()
-  input_ledger = ledgers.of_inputs(source, all_recipes)
+
+  // An input has no credits, so one purchase can't cancel out, and only a limit needs it weighed.
+  max_share = protection.max_share
+  weighed = if max_share < 100.0 { bought_directly(source, all_recipes) } else { Set<Size>() }
+  input_ledger = ledgers.of_inputs(source, all_recipes, edit chain, weighed)
   emission_ledger =
     ledgers.of_emissions(source, all_recipes, totals.by_recipes(source, confidential_part))
   supplier_of = suppliers.of(source)
@@ -71,6 +77,7 @@ pub fn fold(source: Model) -> Folded {
     for (target, cause) in exposure.exposed_figures(
       inputs,
       input_ledger.shares(purchases, supplier_of),
+      max_share,
     ) {
       warnings.push(Warning { customer, figure: :input(target), cause })
     }
@@ -78,12 +85,24 @@ pub fn fold(source: Model) -> Folded {
     for (target, cause) in exposure.exposed_figures(
       emissions,
       emission_ledger.shares(purchases, supplier_of),
+      max_share,
     ) {
       warnings.push(Warning { customer, figure: :emission(target), cause })
     }
   }
 
   Folded { reduced: rebuild.model_of(source, survivors), warnings }
+}
+
+// The confidential products that public processes buy.
+fn bought_directly(source: Model, all_recipes: [Recipe]) -> Set<Size> {
+  var bought = Set<Size>()
+  for at, recipe in all_recipes {
+    if source.processes[at].is_confidential { continue }
+    for purchase in confidential_inputs(source, recipe) { bought.add(purchase.target) }
+  }
+
+  bought
 }
 
 fn added(own: [Term], parts: [Contribution]) -> List<Term> {

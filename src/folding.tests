@@ -154,7 +154,7 @@ test "what the removed processes are called makes no difference to the file" (se
 }
 
 // Process 0 is the customer, and the confidential processes a, b and c are 1, 2 and 3.
-fn causes(customer: Str, a: Str, b: Str, c: Str) -> List<Exposure> {
+fn causes(customer: Str, a: Str, b: Str, c: Str, max_share: Percent = 100.0) -> List<Exposure> {
   text = """
     process customer kg Customer
     {customer}
@@ -165,7 +165,8 @@ fn causes(customer: Str, a: Str, b: Str, c: Str) -> List<Exposure> {
     confidential process c kg C
     {c}
     """
-  fold(listing.parse(header + text)).warnings.map(warning => warning.cause)
+  fold(listing.parse(header + text), Protection { max_share }).warnings
+    .map(warning => warning.cause)
 }
 
 const emits = "emits 1 kg CO2\n"
@@ -283,6 +284,54 @@ test "of two suppliers that a figure all passes through, the one in front is nam
     == [:only_through(4)]
 }
 
+fn co2(amount: F64) -> Text { "emits {amount} kg CO2\n" }
+
+test "a supplier's part has to be more than the limit, and the customer's own doesn't count" {
+  expect causes(buys_both + co2(1000.0), co2(99.0), emits, "", 98.9) == [:mostly_from(1)]
+  expect causes(buys_both, emits, co2(99.0), "", each(99.0, 100.0)).is_empty()
+  expect causes(buys_both, emits, emits, "", 50.0).is_empty()
+  expect causes(buys_both, emits, co2(1.000000001), "", 50.0) == [:mostly_from(2)]
+}
+
+test "rounding doesn't put a part that's at the limit over it" {
+  expect causes(buys_both, co2(0.1) + co2(0.2), co2(0.3), "", 50.0).is_empty()
+  for percent in 50..100 {
+    (a, b) = (F64(percent) / 100.0, F64(100 - percent) / 100.0)
+    expect causes(buys_both, co2(a), co2(b), "", F64(percent)).is_empty()
+  }
+}
+
+test "a supplier's part is added up with its credits, and then its sign is ignored" {
+  expect causes(buys_both, co2(-9.0), emits, "", 89.0) == [:mostly_from(1)]
+  expect causes(buys_both, co2(9.0), co2(-1.0), "", 90.0).is_empty()
+
+  (plant, offset) = ("company Acme\n" + co2(100.0), "company Acme\n" + co2(-99.0))
+  expect causes(buys_both + "uses 1 kg c", plant, offset, co2(9.0), 89.0) == [:mostly_from(3)]
+}
+
+test "an input or an emission may come mostly through a direct supplier" {
+  line = each(emits, "uses 0.1 kg customer\n")
+  expect causes(buys_both, line + "uses 1 kg c", line, line, 66.0) == [:mostly_through(1)]
+  expect causes(buys_both, line + "uses 1 kg c", line, line, 67.0).is_empty()
+
+  // What a source that they share lists is divided by how much each of them needs.
+  expect causes(buys_both, line, line + "uses 0.5 kg c", line, 59.0) == [:mostly_through(2)]
+  expect causes(buys_both, line + "uses 0.5 kg c", line + "uses 0.5 kg c", line, 50.0).is_empty()
+}
+
+test "a figure gets only the first warning that applies" {
+  expect causes(buys_both, emits, "", "", 50.0) == [:only_from(1)]
+  expect causes(buys_both, emits + "uses 1 kg c", "", co2(99.0), 50.0) == [:only_through(1)]
+  expect causes(buys_both, emits + "uses 1 kg c", emits, co2(99.0), 50.0) == [:mostly_from(3)]
+}
+
+test "a share that's too large to weigh is refused, and not passed over" {
+  a = "uses 1e200 kg c"
+  expect causes("uses 1e-200 kg a", a, "", "uses 1e200 kg customer", 50.0) fails TooLarge {
+    process: "a",
+  }
+}
+
 // The first confidential process that has the same company, or else this one.
 fn plain_supplier(source: Model, process: Size) -> Size {
   company = source.processes[process].company else return process
@@ -378,12 +427,27 @@ fn plain_cause(origins: [Origin], shares: [Term], residue_share: F64) -> Exposur
   none
 }
 
-fn expect_plain_warnings(source: Model) {
+// The rule for --max-share, as README.md gives it, with the allowance for rounding in NOTES.md.
+fn plain_majority(shares: [Term], percent: F64) -> Size? {
+  parts = Set.of(shares.map(share => share.target)).keys().map(supplier => {
+    (supplier, shares.filter(share => share.target == supplier).sum(share => share.amount).abs())
+  })
+
+  parts.first_where(part => 100.0 * (part.1 / parts.sum(each => each.1)) > percent + 1e-10)?.0
+}
+
+fn plain_mostly(origins: [Origin], shares: [Term], percent: F64) -> Exposure? {
+  listed = origins.map(origin => Term { target: origin.supplier, amount: origin.net })
+  if plain_majority(listed, percent) is some(supplier) { return :mostly_from(supplier) }
+  :mostly_through(try plain_majority(shares, percent))
+}
+
+fn expect_plain_warnings(source: Model, protection: Protection = Protection {}) {
   positions: List<Size> = List.filled_by(source.processes.size, at => at)
   public = positions.filter(at => not source.processes[at].is_confidential)
   figures = public.map(at => Figure.input(at))
     + List.filled_by(source.substances.size, at => Figure.emission(at))
-  warnings = fold(source).warnings
+  warnings = fold(source, protection).warnings
 
   var expected = List<Warning>()
   for customer in public {
@@ -408,10 +472,11 @@ fn expect_plain_warnings(source: Model) {
         })
       })
 
-      // Purchases are only weighed for emissions, since an input has no credits.
+      // Without a limit, purchases are only weighed for emissions, since an input has no credits.
+      is_weighed = figure is :emission(_) or protection.max_share < 100.0
       shares = purchases.filter_map(((direct, needs)) => {
         needed = origins.filter(origin => needs[origin.process] != 0.0)
-        if figure is :input(_) or needed.is_empty() { return none }
+        if not is_weighed or needed.is_empty() { return none }
         amount = needed.sum(
           origin => needs[origin.process] * lines_for(source, origin.process, figure).sum()
         )
@@ -422,8 +487,8 @@ fn expect_plain_warnings(source: Model) {
       found =
         warnings.first_where(each => each.customer == customer and each.figure == figure)?.cause
       just_below = plain_cause(origins, shares, 0.99e-12)
-      if (if found == just_below { just_below } else { plain_cause(origins, shares, 1.01e-12) })
-          is some(cause) {
+      sole = if found == just_below { just_below } else { plain_cause(origins, shares, 1.01e-12) }
+      if (sole else plain_mostly(origins, shares, protection.max_share)) is some(cause) {
         expected.push(Warning { customer, figure, cause })
       }
     }
@@ -440,6 +505,15 @@ test "so are the warnings when companies run several processes" (seed: u64) {
   shared = samples.model_with_shared_suppliers(seed)
   source = each(samples.random_model(seed, 30), shared, samples.with_offset_supplier(shared, seed))
   expect_plain_warnings(samples.with_companies(source, seed))
+}
+
+fn random_limit(seed: u64) -> Percent { 50.0 + F64(seed % 500) / 10.0 }
+
+test "so are the warnings with a limit on shares" (seed: u64) {
+  shared = samples.model_with_shared_suppliers(seed)
+  source = each(samples.random_model(seed, 30), shared, samples.with_offset_supplier(shared, seed))
+  protection = Protection { max_share: random_limit(seed) }
+  expect_plain_warnings(each(source, samples.with_companies(source, seed)), protection)
 }
 
 test "companies make no difference to the file, and take no warning away" (seed: u64) {

@@ -1,8 +1,9 @@
 // What each confidential process adds to one kind of figure, such as its customers' emissions.
 import ./exposure { Contribution }
 import ./model { Model }
+import ./network { Network }
 import ./recipes { Recipe, Term }
-import ./totals { Footprint }
+import ./totals { Footprint, TooLarge }
 
 // `gross` is the amount with its credits counted as emissions.
 data Entry { target: Size, amount: F64, gross: F64 }
@@ -25,18 +26,33 @@ fn Ledger.new<E>(source: Model, account_of: fn(Size) -> Account fails E) -> Ledg
   Ledger { accounts }
 }
 
-// The public products that are consumed. An input has no credits, so one purchase can't cancel out,
-// and isn't worth a solve to weigh.
-pub fn of_inputs(source: Model, all_recipes: [Recipe]) -> Ledger {
+// The public products that are consumed. Finding what's embodied in a product takes a solve, so
+// that's only done for those in `weighed`. `chain` has the links among confidential processes.
+pub fn of_inputs(
+  source: Model,
+  all_recipes: [Recipe],
+  edit chain: Network,
+  weighed: Set<Size>,
+) -> Ledger {
+  inputs = all_recipes.map(recipe => recipes.public_inputs(source, recipe))
   Ledger.new(source, at => {
-    inputs = recipes.public_inputs(source, all_recipes[at])
-    Account {
-      listed: inputs.map(term => Entry {
-        target: term.target,
-        amount: term.amount,
-        gross: term.amount,
-      }),
+    listed =
+      inputs[at].map(term => Entry { target: term.target, amount: term.amount, gross: term.amount })
+    if not weighed.has(at) { return Account { listed } }
+
+    var consumed = List<Term>()
+    for demand in chain.spread([Term { target: at, amount: 1.0 }]) {
+      for input in inputs[demand.target] {
+        consumed.push(Term { ..input, amount: input.amount * demand.amount })
+      }
     }
+
+    embodied = recipes.merged(consumed)
+    if embodied.any(term => not term.amount.is_finite()) {
+      fail TooLarge { process: source.processes[at].id }
+    }
+
+    Account { listed, embodied }
   })
 }
 

@@ -3,7 +3,8 @@ import io
 import system
 import unix { Stderr }
 import ./comparison { Tolerance }
-import ./folding { Warning }
+import ./exposure { Percent }
+import ./folding { Protection, Warning }
 import ./leaks
 import ./listing
 import ./model { Model }
@@ -21,10 +22,16 @@ type Command =
 
 data FoldOptions {
   tolerance: Tolerance = 1e-9,  // the largest relative change allowed in any total
+  max_share: Percent = 100.0,   // warn if one supplier has more than this share of a figure
 }
 
+fn FoldOptions.protection(self) -> Protection { Protection { max_share: @max_share } }
+
 Command is cli.Cli
-FoldOptions is cli.Cli { tolerance as "--tolerance X" }
+
+FoldOptions is cli.Cli {
+  tolerance as "--tolerance X", max_share as "--max-share PERCENT"
+}
 
 table BadOutput | message: Str {
   is_input      | "the output would overwrite the input"
@@ -79,14 +86,14 @@ fn print_warnings(source: Model, warnings: [Warning]) {
   }
 }
 
-fn fold(input: Path, output: Path, tolerance: Tolerance) {
+fn fold(input: Path, output: Path, options: FoldOptions) {
   // Nothing is saved unless those very bytes have been read back and have passed both checks.
   claim before io.save(_, bytes, _) {
     any read_model(_) returned original {
       any model_file.decode(read_back) returned written {
         read_back == bytes
           and leaks.check(original, written) returned _
-          and comparison.compare(original, written, tolerance) returned _
+          and comparison.compare(original, written, options.tolerance) returned _
       }
     }
   }
@@ -104,7 +111,7 @@ fn fold(input: Path, output: Path, tolerance: Tolerance) {
             totals.of(original),
             written,
             totals.of(written),
-            tolerance,
+            options.tolerance,
           )
           and leaks.names_no_removed_process(original, written)
       }
@@ -114,9 +121,10 @@ fn fold(input: Path, output: Path, tolerance: Tolerance) {
   // What's saved is a fold of the input, and standard error has taken each of that fold's warnings.
   claim before io.save(_, bytes, _) {
     any read_model(path) returned original {
-      any folding.fold(unfolded) returned outcome {
+      any folding.fold(unfolded, protection) returned outcome {
         path == input
           and identical(unfolded, original)
+          and identical(protection.max_share, options.max_share)
           and bytes == model_file.encode(outcome.reduced)
           and every warning in outcome.warnings {
             any Stderr.write(line) returned :done {
@@ -142,19 +150,19 @@ fn fold(input: Path, output: Path, tolerance: Tolerance) {
   if io.is_same_file(input, output) { fail BadOutput.is_input }
   if is_printed_to(output) { fail BadOutput.is_printed }
   source = read_model(input)
-  folded = folding.fold(source)
+  folded = folding.fold(source, options.protection())
   file = model_file.encode(folded.reduced)
 
   reduced = model_file.decode(file) catch e { panic("the new file can't be read back: {e}") }
   leaks.check(source, reduced)
-  products = comparison.compare(source, reduced, tolerance)
+  products = comparison.compare(source, reduced, options.tolerance)
 
   // The warnings come first, so that an interrupted run can't leave the file without them.
   print_warnings(source, folded.warnings)
   save(output, file)
   io.with_stdout(add => {
     for product in products { add(report.comparison_table(source, product)) }
-    add(report.summary(source, products, folded.warnings.size, tolerance))
+    add(report.summary(source, products, folded.warnings.size, options.tolerance))
   }) catch io.Error(cause) {
     fail LateFailure.comparison_lost(cause)
   }
@@ -185,7 +193,7 @@ fn print_totals(input: Path) {
 
 fn run(command: Command) {
   match command {
-    :fold(input, output, options) => fold(input.path(), output.path(), options.tolerance)
+    :fold(input, output, options) => fold(input.path(), output.path(), options)
     :pack(input, output) => pack(input.path(), output.path())
     :show(input) => show(input.path())
     :totals(input) => print_totals(input.path())

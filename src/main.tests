@@ -157,12 +157,43 @@ test "a warning gives a company's name alone" with scenarios {
   })
 }
 
+const okafor_warning = "warning: bicycle: the folded use of power comes mostly through one "
+  + "confidential supplier, Okafor tires (s3)\n"
+
+test "--max-share also warns about a figure that's mostly one supplier's" with scenarios {
+  with_model(trailer, () => {
+    expect run_command("fold in out --max-share 75") == CommandResult {
+      stdout: trailer_report("2 warnings."),
+      stderr: okafor_warning + meridian_warning,
+    }
+
+    expect run_command("fold in out --max-share 74.9").stderr.ends_with(
+      "the folded emission of CO2 comes mostly from one confidential supplier, Meridian\n"
+    )
+    expect run_command("fold in out --max-share 100") == run_command("fold in out")
+  })
+}
+
+test "--max-share takes a number from 50 to 100" with scenarios {
+  with_model(trailer, () => {
+    wrong = each("49.99", "100.01", "0.75", "-75", "75%", "nan", "inf", "")
+    expect run_command("fold in out --max-share {wrong}").exit_code == 2
+    expect read_file_bytes("out") is none
+    expect run_command("fold in out --max-share 50").exit_code == 0
+  })
+}
+
 test "nothing is saved if any warning is lost"
     with Fs, Disk, FileInfo, FileControl = FakeDisk.new() {
   Fs.files["in"] = model_file.encode(listing.parse(bicycle))
   for _ in 0..each(0, 1) { Stderr.write.answer_next(:done) }
   Stderr.write.answer_next(:failed(:full))
-  expect fold("in", "out", 1e-9) fails io.Error { path: "standard error", reason: :full, .. }
+  expect fold("in", "out", FoldOptions {}) fails io.Error {
+    path: "standard error",
+    reason: :full,
+    ..,
+  }
+
   expect not Fs.files.has("out")
 }
 
@@ -177,7 +208,7 @@ test "no error of fold hides that the output was replaced, or says that it was s
   Stderr.write.answer_next(each(:done, :failed(:full)))
   Stdout.lost = each(true, false)
 
-  fold("in", "out", each(1e-9, 0.0)) catch e {
+  fold("in", "out", FoldOptions { tolerance: each(1e-9, 0.0) }) catch e {
     if "{e}".contains("the reduced model was saved") {
       Disk.restart(0)
       expect is_replaced()
@@ -259,8 +290,9 @@ fn with_extremes(source: Model, seed: u64) -> Model {
 test "extreme numbers are folded or refused, and never crash the command" (seed: u64)
     with scenarios {
   source = with_extremes(samples.random_model(seed), seed)
+  options = each("", "--max-share 60")
   with_model(listing.render(source), () => {
-    outcome = run_command("fold in out")
+    outcome = run_command("fold in out {options}")
     if read_file_bytes("out") is none {
       expect outcome.exit_code == 1 and outcome.stderr.starts_with("footfold: ")
     } else {

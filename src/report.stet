@@ -39,15 +39,17 @@ pub fn warning_line(source: Model, warning: Warning) -> Text {
     :emission(substance) => "emission of {source.substances[substance].name}"
   }
 
-  (preposition, position) = match warning.cause {
-    :only_from(supplier) => ("from", supplier)
-    :only_through(supplier) => ("through", supplier)
+  (how, position) = match warning.cause {
+    :only_from(supplier) => ("from just one", supplier)
+    :only_through(supplier) => ("through just one", supplier)
+    :mostly_from(supplier) => ("mostly from one", supplier)
+    :mostly_through(supplier) => ("mostly through one", supplier)
   }
 
   supplier = source.processes[position]
   name = supplier.company else "{supplier.name} ({supplier.id})"
-  "warning: {source.processes[warning.customer].id}: the folded {what} comes {preposition} "
-    + "just one confidential supplier, {name}\n"
+  "warning: {source.processes[warning.customer].id}: the folded {what} comes {how} "
+    + "confidential supplier, {name}\n"
 }
 
 fn product_table(source: Model, process: Process, columns: [Text], rows: [List<Text>]) -> Text {
