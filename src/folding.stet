@@ -2,7 +2,7 @@
 // each confidential product is needed, directly or through other confidential processes, and adds
 // that much of their recipes to the customer's own.
 import ./exposure { Contribution, Exposure, Percent }
-import ./ledgers { Need }
+import ./ledgers { Ledger, Need }
 import ./model { Model, keeps_public_processes }
 import ./network { Network }
 import ./rebuild { Survivor }
@@ -10,9 +10,9 @@ import ./recipes { Recipe, Term, confidential_inputs, public_inputs }
 import ./suppliers
 import ./totals { TooLarge }
 
-pub data Protection { max_share: Percent = 100.0 }
+pub data Protection { max_share: Percent = 100.0, blend: Bool = false }
 
-pub data Folded { reduced: Model, warnings: List<Warning> }
+pub data Folded { reduced: Model, warnings: List<Warning>, blended_count: Size }
 
 // Its positions are in the source's numbering.
 pub data Warning { customer: Size, figure: Figure, cause: Exposure }
@@ -44,9 +44,22 @@ pub fn fold(source: Model, protection: Protection = Protection {}) -> Folded {
   // An input has no credits, so one purchase can't cancel out, and only a limit needs it weighed.
   max_share = protection.max_share
   weighed = if max_share < 100.0 { bought_directly(source, all_recipes) } else { Set<Size>() }
-  input_ledger = ledgers.of_inputs(source, all_recipes, edit chain, weighed)
-  emission_ledger =
-    ledgers.of_emissions(source, all_recipes, totals.by_recipes(source, confidential_part))
+  plain = Ledgers {
+    inputs: ledgers.of_inputs(source, all_recipes, edit chain, weighed),
+    emissions: ledgers.of_emissions(
+      source,
+      all_recipes,
+      totals.by_recipes(source, confidential_part),
+    ),
+  }
+
+  blended: Ledgers? = if protection.blend {
+    Ledgers { inputs: ledgers.empty(source), emissions: ledgers.blended(source, all_recipes) }
+  } else {
+    none
+  }
+
+  var blended_count: Size = 0
   supplier_of = suppliers.of(source)
   for customer, process in source.processes {
     invariant survivors.map(survivor => Int(survivor.position))
@@ -64,34 +77,59 @@ pub fn fold(source: Model, protection: Protection = Protection {}) -> Folded {
       gateways: gateways.get(demand.target) else panic("demand only goes where the links lead"),
     })
 
-    inputs = input_ledger.contributions(needs)
-    emissions = emission_ledger.contributions(needs)
-    recipe = Recipe {
-      inputs: added(public_inputs(source, own), inputs),
-      emissions: added(own.emissions, emissions),
+    buyer = Customer { position: customer, own, purchases, needs }
+
+    var outcome = plain.fold_into(buyer, source, supplier_of, max_share)
+    if blended is some(instead) and not outcome.warnings.is_empty() {
+      outcome = instead.fold_into(buyer, source, supplier_of, max_share)
+      blended_count += 1
     }
 
-    if not is_finite(recipe) { fail TooLarge { process: process.id } }
-    survivors.push(Survivor { position: customer, recipe })
-
-    for (target, cause) in exposure.exposed_figures(
-      inputs,
-      input_ledger.shares(purchases, supplier_of),
-      max_share,
-    ) {
-      warnings.push(Warning { customer, figure: :input(target), cause })
-    }
-
-    for (target, cause) in exposure.exposed_figures(
-      emissions,
-      emission_ledger.shares(purchases, supplier_of),
-      max_share,
-    ) {
-      warnings.push(Warning { customer, figure: :emission(target), cause })
-    }
+    survivors.push(Survivor { position: customer, recipe: outcome.recipe })
+    warnings.extend(outcome.warnings)
   }
 
-  Folded { reduced: rebuild.model_of(source, survivors), warnings }
+  Folded { reduced: rebuild.model_of(source, survivors), warnings, blended_count }
+}
+
+// A public process. `purchases` are the confidential products in its own recipe.
+data Customer { position: Size, own: read Recipe, purchases: [Term], needs: [Need] }
+
+data Ledgers { inputs: Ledger, emissions: Ledger }
+
+data Outcome { recipe: Recipe, warnings: List<Warning> }
+
+// The recipe and the warnings come from the same contributions, so what's judged is what's written.
+fn Ledgers.fold_into(
+  self,
+  customer: Customer,
+  source: Model,
+  supplier_of: [Size],
+  max_share: Percent,
+) -> Outcome {
+  inputs = @inputs.contributions(customer.needs)
+  emissions = @emissions.contributions(customer.needs)
+  recipe = Recipe {
+    inputs: added(public_inputs(source, customer.own), inputs),
+    emissions: added(customer.own.emissions, emissions),
+  }
+
+  if not is_finite(recipe) {
+    fail TooLarge { process: source.processes[customer.position].id }
+  }
+
+  var warnings = List<Warning>()
+  input_shares = @inputs.shares(customer.purchases, supplier_of)
+  for (target, cause) in exposure.exposed_figures(inputs, input_shares, max_share) {
+    warnings.push(Warning { customer: customer.position, figure: :input(target), cause })
+  }
+
+  emission_shares = @emissions.shares(customer.purchases, supplier_of)
+  for (target, cause) in exposure.exposed_figures(emissions, emission_shares, max_share) {
+    warnings.push(Warning { customer: customer.position, figure: :emission(target), cause })
+  }
+
+  Outcome { recipe, warnings }
 }
 
 // The confidential products that public processes buy.

@@ -1,6 +1,6 @@
 import ./listing
 import ./loops
-import ./model { Process }
+import ./model { Exchange, Process }
 import ./model_file
 import ./samples
 
@@ -72,8 +72,8 @@ test "a figure that overflows is refused" {
   expect reduced_listing(header + text) fails TooLarge { process: "a" }
 }
 
-fn expect_plain_totals(source: Model) {
-  reduced = fold(source).reduced
+fn expect_plain_totals(source: Model, protection: Protection = Protection {}) {
+  reduced = fold(source, protection).reduced
   kept = List
     .filled_by(source.processes.size, at => at)
     .filter(at => not source.processes[at].is_confidential)
@@ -555,4 +555,116 @@ test "a model with many loops gets the plain figures and warnings" {
   source = samples.random_model(each(1, 2, 3, 4), max_processes: 200)
   expect_plain_totals(source)
   expect_plain_warnings(source)
+}
+
+const blending = Protection { blend: true }
+
+test "a supplier's use of its customer's own product is blended too" {
+  // power = 1 + 0.5 * fuel and fuel = 4 + power, so power = 6.
+  folded = fold(
+    listing.parse(
+      header + """
+        process power kg Power
+          uses 0.5 kg fuel
+          emits 1 kg CO2
+        confidential process fuel kg Fuel
+          uses 1 kg power
+          emits 4 kg CO2
+        """
+    ),
+    blending,
+  )
+  expect listing.render(folded.reduced) == header + "\nprocess power kg Power\n  emits 6 kg CO2\n"
+
+  // Blending can't protect a product that has only one supplier.
+  expect folded.warnings == [Warning { customer: 0, figure: :emission(0), cause: :only_from(1) }]
+  expect folded.blended_count == 1
+}
+
+test "a product whose total cancels out doesn't make the one who consumes it a second supplier" {
+  folded = fold(
+    listing.parse(
+      header + """
+        process customer kg Customer
+          uses 1 kg a
+          uses 1 kg b
+        confidential process a kg A
+          emits 1.2345 kg CO2
+        confidential process b kg B
+          uses 1 kg offset
+        process offset kg Offset
+          uses 3 kg forest
+          emits 3000000.3 kg CO2
+        process forest kg Forest
+          emits -1000000.1 kg CO2
+        """
+    ),
+    blending,
+  )
+  expect folded.warnings.map(warning => warning.cause) == [:only_from(1)]
+}
+
+// The model in which every supplier emits the totals of the public products that it consumed.
+fn plainly_blended(source: Model) -> Model {
+  var processes = copy source.processes
+  for target, substance in source.substances {
+    per_unit = samples.plain_totals(source, substance.name, amount => amount)
+    for edit process in processes {
+      for input in copy process.inputs {
+        product = source.processes[input.target]
+        if not process.is_confidential or product.is_confidential { continue }
+        used = input.amount * source.units[input.unit].scale / source.units[product.unit].scale
+        amount = used * per_unit[input.target] / source.units[substance.unit].scale
+        process.emissions.push(Exchange { target, amount, unit: substance.unit })
+      }
+    }
+  }
+
+  for edit process in processes {
+    if process.is_confidential {
+      process.inputs.retain(input => source.processes[input.target].is_confidential)
+    }
+  }
+
+  Model.new(source.units, source.substances, processes)
+}
+
+// Two reduced models may number their substances differently.
+fn emissions_by_name(reduced: Model, at: Size) -> List<(Text, F64)> {
+  reduced.processes[at].emissions.map(line => (reduced.substances[line.target].name, line.amount))
+}
+
+fn input_amounts(reduced: Model, at: Size) -> List<(Size, F64)> {
+  reduced.processes[at].inputs.map(line => (line.target, line.amount))
+}
+
+test "blending changes the exposed processes as a plain reading does, and no others" (seed: u64) {
+  sample = each(samples.random_model(seed), samples.model_with_shared_suppliers(seed))
+  source = each(sample, samples.with_companies(sample, seed))
+  limit = Protection { max_share: each(100.0, random_limit(seed)) }
+  protection = Protection { ..limit, blend: true }
+  expect_plain_totals(source, protection)
+  expect_plain_warnings(plainly_blended(source), limit)
+
+  (unblended, everywhere) = (fold(source, limit), fold(plainly_blended(source), limit))
+  exposed = Set.of(unblended.warnings.map(warning => warning.customer))
+  folded = fold(source, protection)
+  expect folded.blended_count == exposed.size
+  expect folded.warnings == everywhere.warnings.filter(warning => exposed.has(warning.customer))
+
+  for at, process in folded.reduced.processes {
+    is_exposed = exposed.any(customer => source.processes[customer].id == process.id)
+    expected = if is_exposed { everywhere.reduced } else { unblended.reduced }
+    expect input_amounts(folded.reduced, at) == input_amounts(expected, at)
+
+    // The totals, above, check the amounts of a blended process's emissions.
+    (found, wanted) = (emissions_by_name(folded.reduced, at), emissions_by_name(expected, at))
+    expect found.map(line => line.0) == wanted.map(line => line.0)
+    expect is_exposed or found == wanted
+  }
+}
+
+test "blending keeps the totals in large loops" (seed: u64) {
+  source = each(samples.model_with_loop(seed, 70, 0.985), samples.random_model(seed, 100))
+  expect_plain_totals(source, Protection { max_share: 50.0, blend: true })
 }

@@ -66,6 +66,28 @@ pub fn of_emissions(source: Model, all_recipes: [Recipe], footprints: [Footprint
   })
 }
 
+// The emissions, with the totals of the public products that a process consumes counted as its own.
+// They're the source's totals, so they already have every loop in them, even one through a
+// customer.
+pub fn blended(source: Model, all_recipes: [Recipe]) -> Ledger {
+  footprints = totals.by_recipes(source, all_recipes)
+  Ledger.new(source, at => {
+    var sums = Map.of(emission_entries(source, all_recipes, at), entry => (entry.target, entry))
+    for input in recipes.public_inputs(source, all_recipes[at]) {
+      for total in footprints[input.target] {
+        nothing = Entry { target: total.substance, amount: 0.0, gross: 0.0 }
+        edit sum = sums.get_or_insert(total.substance, nothing)
+        sum.amount += input.amount * total.net
+        sum.gross += input.amount * total.gross
+      }
+    }
+
+    Account { listed: sums.values(), embodied: net_terms(footprints[at]) }
+  })
+}
+
+pub fn empty(source: Model) -> Ledger { Ledger.new(source, _ => Account {}) }
+
 fn emission_entries(source: Model, all_recipes: [Recipe], process: Size) -> List<Entry> {
   gross = recipes.gross_emissions(source, source.processes[process])
   all_recipes[process].emissions.map(term => Entry {

@@ -23,9 +23,12 @@ type Command =
 data FoldOptions {
   tolerance: Tolerance = 1e-9,  // the largest relative change allowed in any total
   max_share: Percent = 100.0,   // warn if one supplier has more than this share of a figure
+  blend: Bool = false,          // turn the folded inputs of each exposed process into emissions
 }
 
-fn FoldOptions.protection(self) -> Protection { Protection { max_share: @max_share } }
+fn FoldOptions.protection(self) -> Protection {
+  Protection { max_share: @max_share, blend: @blend }
+}
 
 Command is cli.Cli
 
@@ -125,6 +128,7 @@ fn fold(input: Path, output: Path, options: FoldOptions) {
         path == input
           and identical(unfolded, original)
           and identical(protection.max_share, options.max_share)
+          and protection.blend == options.blend
           and bytes == model_file.encode(outcome.reduced)
           and every warning in outcome.warnings {
             any Stderr.write(line) returned :done {
@@ -162,7 +166,8 @@ fn fold(input: Path, output: Path, options: FoldOptions) {
   save(output, file)
   io.with_stdout(add => {
     for product in products { add(report.comparison_table(source, product)) }
-    add(report.summary(source, products, folded.warnings.size, options.tolerance))
+    blended_count: Size? = if options.blend { folded.blended_count } else { none }
+    add(report.summary(source, products, folded.warnings.size, blended_count, options.tolerance))
   }) catch io.Error(cause) {
     fail LateFailure.comparison_lost(cause)
   }

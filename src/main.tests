@@ -183,6 +183,53 @@ test "--max-share takes a number from 50 to 100" with scenarios {
   })
 }
 
+const blended_trailer = """
+  unit kg mass 1
+  unit kWh energy 3.6
+  unit item count 1
+  substance CO2 kg
+
+  process bicycle item 'City bicycle'
+    uses 1 kg fuel
+    emits 15 kg CO2
+
+  process trailer item 'Cargo trailer'
+    uses 16 kWh power
+    emits 2 kg CO2
+
+  process power kWh 'Grid power'
+    emits 0.5 kg CO2
+
+  process fuel kg 'Fuel oil'
+    uses 1 kWh power
+    emits 2 kg CO2
+
+  """
+
+test "--blend changes the exposed process, and prints only the warnings that remain"
+    with scenarios {
+  with_model(trailer, () => {
+    expect run_command("fold in out --blend")
+      == CommandResult { stdout: trailer_report("0 warnings.\nBlended 1 process.") }
+    expect run_command("show out").stdout == blended_trailer
+
+    expect run_command("fold in out --blend --max-share 60") == CommandResult {
+      stdout: trailer_report("1 warning.\nBlended 1 process."),
+      stderr: "warning: bicycle: the folded emission of CO2 comes mostly from one confidential supplier, Meridian\n",
+    }
+
+    expect run_command("fold out again --blend").stdout.contains("\nBlended 0 processes.\n")
+    expect read_file_bytes("again") == read_file_bytes("out")
+  })
+}
+
+test "blending never gets a sound model refused" (seed: u64) with scenarios {
+  source = each(samples.random_model(seed), samples.model_with_loop(seed, 70, 0.985))
+  with_model(listing.render(source), () => {
+    expect run_command("fold in out --blend --max-share 50 --tolerance 1e-12").exit_code == 0
+  })
+}
+
 test "nothing is saved if any warning is lost"
     with Fs, Disk, FileInfo, FileControl = FakeDisk.new() {
   Fs.files["in"] = model_file.encode(listing.parse(bicycle))
@@ -290,7 +337,7 @@ fn with_extremes(source: Model, seed: u64) -> Model {
 test "extreme numbers are folded or refused, and never crash the command" (seed: u64)
     with scenarios {
   source = with_extremes(samples.random_model(seed), seed)
-  options = each("", "--max-share 60")
+  options = each("", "--max-share 60", "--max-share 60 --blend")
   with_model(listing.render(source), () => {
     outcome = run_command("fold in out {options}")
     if read_file_bytes("out") is none {

@@ -21,15 +21,29 @@ pub fn comparison_table(source: Model, product: Product) -> Text {
   product_table(source, source.processes[product.position], ["before", "after", "difference"], rows)
 }
 
-pub fn summary(source: Model, products: [Product], warning_count: Size, tolerance: F64) -> Text {
+// `blended_count` is none unless blending was asked for.
+pub fn summary(
+  source: Model,
+  products: [Product],
+  warning_count: Size,
+  blended_count: Size?,
+  tolerance: F64,
+) -> Text {
   var largest = 0.0
   for product in products {
     for change in product.changes { largest = max(largest, change.difference()) }
   }
 
   removed = source.processes.count(process => process.is_confidential)
+  blending = if blended_count is some(count) {
+    "Blended {count.with_noun("process", "processes")}.\n"
+  } else {
+    ""
+  }
+
   "Removed {removed.with_noun("process", "processes")} and kept {products.size.with_commas()}, "
     + "with {warning_count.with_noun("warning", "warnings")}.\n"
+    + blending
     + "The largest relative difference is {ratio(largest)}, and the tolerance is {tolerance}.\n"
 }
 
