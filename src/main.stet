@@ -24,6 +24,7 @@ data FoldOptions {
   tolerance: Tolerance = 1e-9,  // the largest relative change allowed in any total
   max_share: Percent = 100.0,   // warn if one supplier has more than this share of a figure
   blend: Bool = false,          // turn the folded inputs of each exposed process into emissions
+  strict: Bool = false,         // write nothing if any warning remains
 }
 
 fn FoldOptions.protection(self) -> Protection {
@@ -43,6 +44,14 @@ table BadOutput | message: Str {
 
 BadOutput is Shown {
   fn text(self) -> Text { @message }
+}
+
+data Exposed { count: Size }
+
+Exposed is Shown {
+  fn text(self) -> Text {
+    "{@count.with_noun("figure is", "figures are")} exposed, so --strict refuses the fold"
+  }
 }
 
 // A user takes an error to mean that the output is as it was, so these say otherwise.
@@ -139,6 +148,26 @@ fn fold(input: Path, output: Path, options: FoldOptions) {
     }
   }
 
+  // A strict fold saves only what has no warning. Otherwise it prints them all, and says how many.
+  claim before io.save(_, bytes, _) {
+    any folding.fold(_, _) returned outcome {
+      bytes == model_file.encode(outcome.reduced)
+        and (if options.strict { outcome.warnings.is_empty() })
+    }
+  }
+
+  claim if fails Exposed { count } {
+    options.strict and count > 0 and io.save never called and any read_model(_) returned original {
+      any folding.fold(_, _) returned outcome {
+        count == outcome.warnings.size and every warning in outcome.warnings {
+          any Stderr.write(line) returned :done {
+            line == report.warning_line(original, warning).bytes
+          }
+        }
+      }
+    }
+  }
+
   claim before io.save(path, _, _) { io.is_same_file(input, path) returned false }
   claim before io.save(path, _, _) { is_printed_to(path) returned false }
 
@@ -163,6 +192,10 @@ fn fold(input: Path, output: Path, options: FoldOptions) {
 
   // The warnings come first, so that an interrupted run can't leave the file without them.
   print_warnings(source, folded.warnings)
+  if options.strict and not folded.warnings.is_empty() {
+    fail Exposed { count: folded.warnings.size }
+  }
+
   save(output, file)
   io.with_stdout(add => {
     for product in products { add(report.comparison_table(source, product)) }

@@ -223,6 +223,51 @@ test "--blend changes the exposed process, and prints only the warnings that rem
   })
 }
 
+test "--strict prints every warning, then refuses, and leaves the output as it was" with scenarios {
+  (options, warnings, count) = each(
+    ("", copy meridian_warning, "1 figure is"),
+    ("--max-share 75", okafor_warning + meridian_warning, "2 figures are"),
+  )
+  with_model(trailer, () => {
+    stderr = "{warnings}footfold: {count} exposed, so --strict refuses the fold\n"
+    expect run_command("fold in out --strict {options}") == CommandResult { exit_code: 1, stderr }
+    expect read_file_bytes("out") is none
+  })
+}
+
+test "--strict goes by the warnings that remain after blending" with scenarios {
+  with_model(trailer, () => {
+    expect run_command("fold in out --max-share 75 --blend --strict")
+      == CommandResult { stdout: trailer_report("0 warnings.\nBlended 1 process.") }
+
+    refused = run_command("fold in out --max-share 60 --blend --strict")
+    expect refused.exit_code == 1 and refused.stdout == ""
+    expect refused.stderr.ends_with(
+      "Meridian\nfootfold: 1 figure is exposed, so --strict refuses the fold\n"
+    )
+    expect run_command("show out").stdout == blended_trailer
+  })
+}
+
+test "--strict changes a fold only if it has a warning" (seed: u64) with scenarios {
+  source = samples.with_companies(samples.model_with_shared_suppliers(seed), seed)
+  options = each("", "--blend", "--max-share 90 --blend")
+  with_model(listing.render(source), () => {
+    write_file("out", "earlier")
+    lenient = run_command("fold in lenient {options}")
+    strict = run_command("fold in out --strict {options}")
+    expect lenient.exit_code == 0
+    if lenient.stderr == "" {
+      expect strict == lenient and read_file_bytes("out") == read_file_bytes("lenient")
+    } else {
+      expect strict.exit_code == 1
+        and strict.stdout == ""
+        and strict.stderr.starts_with(lenient.stderr)
+      expect scenarios.read_file("out") == "earlier"
+    }
+  })
+}
+
 test "blending never gets a sound model refused" (seed: u64) with scenarios {
   source = each(samples.random_model(seed), samples.model_with_loop(seed, 70, 0.985))
   with_model(listing.render(source), () => {
