@@ -1,13 +1,40 @@
 // Says which confidential processes are one supplier, and which suppliers stand between a customer
 // and each process that it needs.
 import graph
-import ./model { Model }
+import ./model { Model, Process }
 import ./recipes { Term }
+
+spec fn have_one_company(a: Process, b: Process) -> Bool {
+  a.is_confidential and b.is_confidential and a.company is not none and a.company == b.company
+}
 
 // Returns each process's supplier, which goes by the position of its first process.
 pub fn of(source: Model) -> List<Size> {
+  claim result.size == source.processes.size
+  claim every i in 0..result.size {
+    every j in 0..result.size {
+      (result[i] == result[j])
+        == (i == j or have_one_company(source.processes[i], source.processes[j]))
+    }
+  }
+
   var suppliers = List<Size>(), firsts = Map<Text, Size>()
   for at, process in source.processes {
+    invariant suppliers.size == at
+    invariant every company, first in firsts {
+      first < at
+        and source.processes[first].is_confidential
+        and source.processes[first].company == company
+    }
+
+    invariant every i in 0..at {
+      if source.processes[i].is_confidential and source.processes[i].company is some(company) {
+        firsts.get(company) == suppliers[i]
+      } else {
+        suppliers[i] == i
+      }
+    }
+
     if process.is_confidential and process.company is some(company) {
       suppliers.push(firsts.get_or_insert(company, at))
     } else {
