@@ -21,13 +21,15 @@ None.
 - A figure gets a warning if only one supplier's recipes list it, and also if all of it reaches the customer through one supplier, direct or not, whose footprint it then gives away. Each route may pass through a different process of that supplier.
 - If all of a figure passes through several suppliers, the warning names the one that's in front of the others, or else the first in the model.
 - With `--max-share`, a figure also gets a warning if one supplier's part is more than that share of all the parts, signs ignored, either by whose recipe lists it or by whom the customer bought from. A part has to pass the limit by over 1e-12 of that sum, so that rounding can't turn a tie, such as 0.1 + 0.2 against 0.3, into a warning.
+- Below 100, `--max-share` refuses a fold as too large if the inputs behind one unit of a directly bought product overflow, however little of it is bought.
 - `--blend` replaces the public products that an exposed process's suppliers consume with their totals in the original model. Those count as listed by the supplier that consumed them, and the process is judged again.
 - `--strict` prints the warnings and refuses the fold if there are any. A fold that's refused for another reason gives that reason, and no warnings.
 - Only strings are searched for names, since a very short identifier may appear in a number's bytes by chance. The command never rewords a public name by itself.
 - A name with no letter or digit has no words, but is still refused where a string contains it.
 - An alphabet's own marks, such as Hindi vowel signs, are part of a word. A symbol that stands for letters, such as `Ⓐ` or `№`, counts as those letters, but `™` and `℠` only end a word, as `®` does.
-- The search's tables take up to a kilobyte for each byte of the confidential names and identifiers, and the fold is refused if they'd pass 4 GB. That's several hundred thousand short names, or about 100,000 long ones in mixed alphabets.
+- The search's tables take up to a kilobyte for each byte of the confidential names, identifiers and companies, and the fold is refused if they'd pass 4 GB. That's several hundred thousand short names, or about 100,000 long ones in mixed alphabets.
 - The search is slow where a string nearly matches long names at hundreds of places. 5,000 public names like `ab ab ab …`, of 1,000 bytes each, take about 3 seconds against `abab…a`.
+- The options and companies cost more where every product reaches thousands of confidential processes. With 2,000 of them in one loop, they take about 2.5 to 3 times as long. If that loop is a single ring, with 700 companies scattered along it, a fold of one substance takes 5 seconds in place of 1.
 - A customer's own share of a figure doesn't count as a second supplier, and nor does an amount of zero. Nor do other suppliers whose shares together come to no more than 1e-12 of all that the suppliers add to the figure, with credits counted as emissions, as when they cancel out.
 - In the reduced model, each amount is in the unit of its product or substance, repeats are added up, zeros are dropped and lists are in table order. That goes for untouched processes too, so that they look no different.
 - Units and substances that the reduced model doesn't use are dropped.
