@@ -1,7 +1,7 @@
 # Notes
 
 ## Open questions about the spec
-None.
+- Should a title that names a removed process, or its company, be refused? The ticket has `fold` carry a title over word for word, but rules 2 and 10 keep those names out of the shared file. The rules win for now: the fold is refused, and `--title` can give it another title.
 
 ## Rules that must always hold
 1. Every product that remains keeps each of its totals, within the stated tolerance.
@@ -14,6 +14,8 @@ None.
 8. A file written with `--strict` has no exposed figure.
 9. Blending keeps every remaining product's totals, within the tolerance.
 10. No confidential process's company is named in the file that I share.
+11. A title changes no figure.
+12. Without a title, `pack` and `fold` write the same bytes as they did before there were titles.
 
 ## Other rules
 - A process may not consume a negative amount. A credit is written as a negative emission.
@@ -25,6 +27,9 @@ None.
 - `--blend` replaces the public products that an exposed process's suppliers consume with their totals in the original model. Those count as listed by the supplier that consumed them, and the process is judged again.
 - `--strict` prints the warnings and refuses the fold if there are any. A fold that's refused for another reason gives that reason, and no warnings.
 - Only strings are searched for names, since a very short identifier may appear in a number's bytes by chance. The command never rewords a public name by itself.
+- The reduced model's title is searched like any other string, whether it was carried over or given by `--title`. A title that `--title` replaces isn't in the new file, so it isn't searched.
+- A title's control characters are the same as a name's, and include tabs, line and paragraph separators, and marks that change the direction of text.
+- A title that looks like an option has to be written as `--title=-draft-`, so that a forgotten TEXT can't swallow `--strict`.
 - A name with no letter or digit has no words, but is still refused where a string contains it.
 - An alphabet's own marks, such as Hindi vowel signs, are part of a word. A symbol that stands for letters, such as `Ⓐ` or `№`, counts as those letters, but `™` and `℠` only end a word, as `®` does.
 - The search's tables take up to a kilobyte for each byte of the confidential names, identifiers and companies, and the fold is refused if they'd pass 4 GB. That's several hundred thousand short names, or about 100,000 long ones in mixed alphabets.
