@@ -42,9 +42,10 @@ spec fn is_spelled_at(label: Spelling, secret: [u8], at: Int) -> Bool {
 
 // This goes through the tables itself, so that it doesn't depend on `Model.labels`.
 pub spec fn is_named_in(reduced: Model, secret: Str) -> Bool {
-  (any unit in reduced.units {
-    mentions(unit.name, secret) or mentions(unit.dimension, secret)
-  })
+  (reduced.title is some(title) and mentions(title, secret))
+    or (any unit in reduced.units {
+      mentions(unit.name, secret) or mentions(unit.dimension, secret)
+    })
     or (any substance in reduced.substances { mentions(substance.name, secret) })
     or (any process in reduced.processes {
       mentions(process.id, secret)

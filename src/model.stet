@@ -28,6 +28,7 @@ pub data Process {
 }
 
 pub type Model {
+  pub readonly title: Text?,
   pub readonly units: List<Unit>,
   pub readonly substances: List<Substance>,
   pub readonly processes: List<Process>,
@@ -71,14 +72,16 @@ pub fn Model.new(
   take units: List<Unit>,
   take substances: List<Substance>,
   take processes: List<Process>,
+  take title: Text? = none,
 ) -> Model fails Invalid {
   claim if succeeds {
     identical(result.units, old units)
       and identical(result.substances, old substances)
       and identical(result.processes, old processes)
+      and result.title == old title
   }
 
-  if not all_labels(units, substances, processes).all(is_label) { fail :bad_label }
+  if not all_labels(title, units, substances, processes).all(is_label) { fail :bad_label }
   check_unique("unit", units.map(unit => unit.name[..]))
   check_unique("substance", substances.map(substance => substance.name[..]))
   check_unique("process", processes.map(process => process.id[..]))
@@ -101,11 +104,12 @@ pub fn Model.new(
     if not has_valid_amounts(process) { fail :bad_amount(process.id) }
   }
 
-  Model { units, substances, processes }
+  Model { title, units, substances, processes }
 }
 
 // Every string in the model, in the order of its tables, with repeats.
 pub fn Model.labels(self) -> List<Str> {
+  claim if @title is some(title) { result.has(title) }
   claim every unit in @units { result.has(unit.name) and result.has(unit.dimension) }
   claim every substance in @substances { result.has(substance.name) }
   claim every process in @processes { result.has(process.id) and result.has(process.name) }
@@ -113,7 +117,7 @@ pub fn Model.labels(self) -> List<Str> {
     if process.company is some(company) { result.has(company) }
   }
 
-  all_labels(@units, @substances, @processes)
+  all_labels(@title, @units, @substances, @processes)
 }
 
 // The positions of the processes that aren't confidential.
@@ -131,8 +135,15 @@ pub spec fn keeps_public_processes(source: Model, reduced: Model) -> Bool {
     }
 }
 
-fn all_labels(units: [Unit], substances: [Substance], processes: [Process]) -> List<Str> {
-  units.map(unit => unit.name[..])
+fn all_labels(
+  title: Text?,
+  units: [Unit],
+  substances: [Substance],
+  processes: [Process],
+) -> List<Str> {
+  titles: List<Str> = if title is some(text) { [text[..]] } else { [] }
+  titles
+    + units.map(unit => unit.name[..])
     + units.map(unit => unit.dimension[..])
     + substances.map(substance => substance.name[..])
     + processes.map(process => process.id[..])

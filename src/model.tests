@@ -43,3 +43,9 @@ test "a name is one short line" {
   expect with_process(Process { ..steel, name }) fails :bad_label
   expect is_label("é".repeat(500))
 }
+
+test "a title is one short line too, and is among the model's strings" {
+  expect Model.new([kg], [], [], title: "2026").labels() == ["2026", "kg", "mass"]
+  title = each("", "a\nb", "a\u{0}b", "x".repeat(1001))
+  expect Model.new([kg], [], [], title) fails :bad_label
+}

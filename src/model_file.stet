@@ -9,9 +9,10 @@ import ./model { Exchange, Model, Process, Substance, Unit }
 const magic = "SFPM"
 const checksum_size = 4
 
-// Only a model that has companies gets the later version, so older programs can read all the rest.
+// A model gets the earliest version that can hold it, so that older programs can read it too.
 const first_version: u8 = 1
 const company_version: u8 = 2
+const title_version: u8 = 3
 
 // The bits of a process's flags.
 const confidential_flag: u8 = 1
@@ -29,7 +30,7 @@ pub Damaged is Shown {
     match self {
       :not_a_model => "this isn't a model file"
       :unknown_version(number) =>
-        "the file has version {number}, and only {first_version} and {company_version} are known"
+        "the file has version {number}, and only {first_version} to {title_version} are known"
       :bad_checksum => "the file is damaged or cut short: its checksum is wrong"
       :malformed(offset) => "the file is malformed at byte {offset}"
       :invalid(reason) => "{reason}"
@@ -40,6 +41,8 @@ pub Damaged is Shown {
 // The string pool is always built afresh, so it has nothing that the tables don't refer to.
 pub fn encode(source: Model) -> List<u8> {
   var pool = Pool {}, tables = List<u8>()
+  if source.title is some(title) { put_size(edit tables, pool.position_of(title)) }
+
   put_size(edit tables, source.units.size)
   for unit in source.units {
     put_size(edit tables, pool.position_of(unit.name))
@@ -71,12 +74,17 @@ pub fn encode(source: Model) -> List<u8> {
   }
 
   var file = copy magic.bytes
-  has_companies = source.processes.any(process => process.company is not none)
-  file.push(if has_companies { company_version } else { first_version })
+  file.push(version_for(source))
   pool.write_to(edit file)
   file.extend(tables)
   file.put_le32(crc.crc32(0, file))
   file
+}
+
+fn version_for(source: Model) -> u8 {
+  if source.title is not none { return title_version }
+  has_companies = source.processes.any(process => process.company is not none)
+  if has_companies { company_version } else { first_version }
 }
 
 type Pool { positions: Map<Text, Size> = Map() }
@@ -111,7 +119,7 @@ pub fn decode(file: [u8]) -> Model fails Damaged {
 
   if not file.starts_with(magic) or file.size <= magic.size + checksum_size { fail :not_a_model }
   version = file[magic.size]
-  if version != first_version and version != company_version { fail :unknown_version(version) }
+  if not (first_version <= version <= title_version) { fail :unknown_version(version) }
   body = file[..file.size - checksum_size]
   if file.le32(body.size) != crc.crc32(0, body) { fail :bad_checksum }
 
@@ -129,6 +137,7 @@ fn read_model(body: [u8], version: u8) -> Model {
   var reader = cursor.new(body)
   _ = reader.bytes(magic.size + 1)
   pool = read_pool(edit reader)
+  title: Text? = if version == title_version { read_label(edit reader, pool) } else { none }
 
   var units = List<Unit>(), unit_names = Keys { what: "unit" }
   for _ in 0..reader.varint_size() {
@@ -149,7 +158,7 @@ fn read_model(body: [u8], version: u8) -> Model {
   }
 
   if not reader.is_at_end() { fail Damaged.malformed(reader.position()) }
-  Model.new(units, substances, processes)
+  Model.new(units, substances, processes, title)
 }
 
 fn read_pool(edit reader: Cursor) -> List<Text> {

@@ -67,8 +67,42 @@ test "the layout with a company, worked by hand" {
   expect decode(company_file(flags, 3)) fails :malformed(35)
 }
 
+// A file of the third version, with a company. The reference to its title is at byte 23.
+fn titled_file(title: u8) -> List<u8> {
+  sealed(concat([
+    "SFPM\u{3}",
+    "\u{4}2026\u{0}kg\u{0}ore\u{0}Acme\u{0}",
+    [title],
+    [1, 1, 1, 0, 0, 0, 0, 0, 0, 0xf0, 0x3f],
+    [0],
+    [1, 2, 2, 0, 2, 3, 0, 0],
+  ]))
+}
+
+test "the layout with a title, worked by hand" {
+  ore = Process { id: "ore", name: "ore", unit: 0, company: "Acme" }
+  source = Model.new([Unit { name: "kg", dimension: "kg", scale: 1.0 }], [], [ore], title: "2026")
+  expect encode(source) == titled_file(0)
+  expect decode(titled_file(0)).title == "2026" and decode(titled_file(0)).processes == [ore]
+  expect decode(titled_file(2)).title == "ore"
+  expect decode(titled_file(4)) fails :malformed(23)
+}
+
+test "the earlier versions have no title" {
+  expect decode(each(sealed(sample_body()), company_file(3, 2))).title is none
+}
+
+test "any title is read back, even one that's also a name" (text: Text) {
+  title = each(text, "ore", "é".repeat(500))
+  if not model.is_label(title) { return }
+  plain = sample()
+  read_back = decode(encode(Model.new(plain.units, plain.substances, plain.processes, title)))
+  expect read_back.title == title and read_back.processes == plain.processes
+  expect read_back.units == plain.units and read_back.substances == plain.substances
+}
+
 test "a file that's cut short, or has any bit flipped, is refused" {
-  file = each(encode(sample()), company_file(3, 2))
+  file = each(encode(sample()), company_file(3, 2), titled_file(0))
   for offset in 0..file.size {
     expect decode(file[..offset]) fails _
     for bit in 0..8 {
@@ -81,7 +115,7 @@ test "a file that's cut short, or has any bit flipped, is refused" {
 
 test "a malformed file is refused even if its checksum is right" {
   expect decode(with_byte(0, 'X')) fails :not_a_model
-  expect decode(with_byte(4, 3)) fails :unknown_version(3)
+  expect decode(with_byte(4, 4)) fails :unknown_version(4)
   expect decode(with_byte(4, 0)) fails :unknown_version(0)
   expect decode(with_byte(6, 0xff)) fails :malformed(6)
   expect decode(with_byte(6, '\n')) fails :invalid(:bad_label)
@@ -122,5 +156,5 @@ test "whatever is read can be written and read back" (position: u8, byte: u8) {
   first = decode(with_byte(Int(position) % sample_body().size, byte)) catch _ { return }
   second = decode(encode(first))
   expect second.units == first.units and second.substances == first.substances
-  expect second.processes == first.processes
+  expect second.processes == first.processes and second.title == first.title
 }
