@@ -247,6 +247,7 @@ test "every kind of string is searched, for the name, the identifier and the com
   source = listing.parse("unit kg mass 1\nconfidential process s-7 kg Acme\ncompany Meridian")
   secret = each("s-7", "Acme", "Meridian")
   line = each(
+    "title {secret}",
     "unit {secret} mass 1",
     "unit t {secret} 1",
     "substance {secret} kg",

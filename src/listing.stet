@@ -11,6 +11,9 @@ pub type Problem =
   | undeclared(what: Text, name: Text)
   | outside_process
   | second_company(process: Text)
+  | open_title
+  | bad_title
+  | second_title
 
 pub Mistake is Shown {
   fn text(self) -> Text {
@@ -21,13 +24,16 @@ pub Mistake is Shown {
       :undeclared(what, name) => "the {what} {name} isn't declared"
       :outside_process => "this has to follow a process"
       :second_company(process) => "the process {process} already has a company"
+      :open_title => "a quote is left open in the title"
+      :bad_title => "a title {model.label_rule}"
+      :second_title => "the model already has a title"
     }
 
     "line {@line_number}: {reason}"
   }
 }
 
-const statement_forms = "unit NAME DIMENSION SCALE, substance NAME UNIT, "
+const statement_forms = "title TEXT, unit NAME DIMENSION SCALE, substance NAME UNIT, "
   + "[confidential] process ID UNIT NAME, company NAME, "
   + "uses AMOUNT UNIT ID, emits AMOUNT UNIT SUBSTANCE"
 
@@ -36,14 +42,18 @@ pub fn parse(text: Str) -> Model {
   var draft = Draft {}
   each_statement(text, words => draft.declare(words))
   each_statement(text, words => draft.add(words))
-  Draft { units, substances, processes, .. } = take draft
-  Model.new(units, substances, processes)
+  Draft { title, units, substances, processes, .. } = take draft
+  Model.new(units, substances, processes, title)
 }
 
 fn each_statement(text: Str, handle: fn([Str]) fails Problem) {
   for index, line in text.lines() {
     if line.is_blank() or line.trim_start().starts_with("#") { continue }
-    words = shlex.split(line) else fail Mistake { line_number: index + 1, problem: :open_quote }
+    words = shlex.split(line) else {
+      problem: Problem = if line.words().first() == "title" { :open_title } else { :open_quote }
+      fail Mistake { line_number: index + 1, problem }
+    }
+
     handle(words.map(word => word[..])) catch problem {
       fail Mistake { line_number: index + 1, problem }
     }
@@ -64,6 +74,7 @@ type Draft {
   unit_names: Names = Names { what: "unit" },
   substance_names: Names = Names { what: "substance" },
   process_ids: Names = Names { what: "process" },
+  title: Text? = none,
   units: List<Unit> = [],
   substances: List<Substance> = [],
   processes: List<Process> = [],
@@ -80,6 +91,11 @@ fn Draft.declare(edit self, words: [Str]) {
 
 fn Draft.add(edit self, words: [Str]) {
   match words {
+    ["title", title] => {
+      if @title is not none { fail Problem.second_title }
+      if not model.is_label(title) { fail Problem.bad_title }
+      @title = title
+    }
     ["unit", name, dimension, scale] => @units.push(Unit { name, dimension, scale: number(scale) })
     ["substance", name, unit] => @substances.push(Substance { name, unit: @unit_names.find(unit) })
     ["process", id, unit, name] | ["confidential", "process", id, unit, name] => {
@@ -118,6 +134,7 @@ pub fn render(source: Model) -> Text {
   ids = source.processes.map(process => shlex.quote(process.id))
 
   var text = ""
+  if source.title is some(title) { text.add("title {shlex.quote(title)}\n") }
   for at, unit in source.units {
     text.add("unit {units[at]} {shlex.quote(unit.dimension)} {unit.scale}\n")
   }

@@ -45,6 +45,24 @@ test "a process has one company at most, whose name is like any other" {
   expect parse(sample + "company {each("''", "x".repeat(1001))}") fails model.Invalid.bad_label
 }
 
+test "a title may be on any line, doesn't end a process, and is written first" {
+  var lines = sample.lines()
+  lines.insert(each(0..=11), "title \"Ores, 2026\"")
+  expect render(parse(lines.join("\n"))) == "title 'Ores, 2026'\n" + sample
+}
+
+test "a title has 1 to 1,000 bytes, and no control characters" {
+  longest = "é".repeat(500)
+  expect parse("title {longest}").title == longest
+  wrong = each("''", "{longest}x", "'a\tb'", "'a\rb'", "a\u{0}b", "a\u{7f}", `$'a\nb'`)
+  expect problem_on_second_line("title {wrong}") == :bad_title
+}
+
+test "any title survives being written" (title: Text) {
+  if not model.is_label(title) { return }
+  expect parse(render(Model.new([], [], [], title))).title == title
+}
+
 test "any name and amount survive being written" (name: Text, amount: F64) {
   if not model.is_label(name) or not amount.is_finite() { return }
   emission = Exchange { target: 0, amount, unit: 0 }

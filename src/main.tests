@@ -546,3 +546,59 @@ test "two commands on the same files act as if one ran after the other" with sce
   other = each("fold in out", "pack in.txt out", "show out")
   with_model(bicycle, () => scenarios.check_concurrent("fold in out", other))
 }
+
+const seating = """
+  unit kg mass 1
+  unit item count 1
+  substance CO2 kg
+  process chair item "Office chair"
+    uses 2 kg sup-101
+  title "Seating range, 2026 data"
+    uses 1 kg sup-102
+    emits 1 kg CO2
+  confidential process sup-101 kg "Harbor steel"
+    emits 2 kg CO2
+  confidential process sup-102 kg "Upland foam"
+    emits 3 kg CO2
+  """
+
+test "show prints the title first" with scenarios {
+  stdout = """
+    title 'Seating range, 2026 data'
+    unit kg mass 1
+    unit item count 1
+    substance CO2 kg
+
+    process chair item 'Office chair'
+      uses 2 kg sup-101
+      uses 1 kg sup-102
+      emits 1 kg CO2
+
+    confidential process sup-101 kg 'Harbor steel'
+      emits 2 kg CO2
+
+    confidential process sup-102 kg 'Upland foam'
+      emits 3 kg CO2
+
+    """
+  with_model(seating, () => { expect run_command("show in") == CommandResult { stdout } })
+}
+
+test "a mistake in a title is reported with its line, and says that it's the title" with scenarios {
+  forms = "expected one of: title TEXT, unit NAME DIMENSION SCALE, substance NAME UNIT, "
+    + "[confidential] process ID UNIT NAME, company NAME, "
+    + "uses AMOUNT UNIT ID, emits AMOUNT UNIT SUBSTANCE"
+  (text, message) = each(
+    ("title Draft\nunit kg mass 1\ntitle Final\n", "line 3: the model already has a title"),
+    ("title Draft\ntitle Draft", "line 2: the model already has a title"),
+    ("\ntitle ''", "line 2: a title must have 1 to 1000 bytes, and no control characters"),
+    ("title 'Two\nlines'", "line 1: a quote is left open in the title"),
+    ("title", "line 1: {forms}"),
+    ("title Two words", "line 1: {forms}"),
+  )
+  with_model(seating, () => {
+    write_file("bad.txt", text)
+    expect run_command("pack bad.txt out") == refusal(1, message)
+    expect read_file_bytes("out") is none
+  })
+}

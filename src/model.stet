@@ -4,6 +4,8 @@ must not panic
 // Many records may share one string of a file, so without a limit a small file could fill memory.
 pub const max_label_bytes = 1000
 
+pub const label_rule = "must have 1 to {max_label_bytes} bytes, and no control characters"
+
 pub fn is_label(text: Str) -> Bool {
   1 <= text.size <= max_label_bytes and not text.chars.any(char => char.is_unsafe_to_print())
 }
@@ -57,7 +59,7 @@ pub type Invalid =
 pub Invalid is Shown {
   fn text(self) -> Text {
     match self {
-      :bad_label => "a name must have 1 to {max_label_bytes} bytes, and no control characters"
+      :bad_label => "a name {label_rule}"
       :duplicate(what, name) => "the {what} {name} is declared twice"
       :bad_scale(unit) => "the scale of the unit {unit} must be a positive number"
       :bad_reference(owner) => "{owner} refers to something that isn't in the tables"
