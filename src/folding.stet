@@ -26,6 +26,7 @@ pub fn fold(source: Model, protection: Protection = Protection {}) -> Folded {
 
   // The public processes all come out, in order and under their own names, and nothing else does.
   claim if succeeds { keeps_public_processes(source, result.reduced) }
+  claim if succeeds { result.reduced.title == source.title }
 
   all_recipes = recipes.of(source)
 
@@ -89,7 +90,7 @@ pub fn fold(source: Model, protection: Protection = Protection {}) -> Folded {
     warnings.extend(outcome.warnings)
   }
 
-  Folded { reduced: rebuild.model_of(source, survivors), warnings, blended_count }
+  Folded { reduced: rebuild.model_of(source, survivors, source.title), warnings, blended_count }
 }
 
 // A public process. `purchases` are the confidential products in its own recipe.

@@ -602,3 +602,65 @@ test "a mistake in a title is reported with its line, and says that it's the tit
     expect read_file_bytes("out") is none
   })
 }
+
+const chair_report = """
+  Office chair (chair), per item
+              before  after  difference
+    CO2 (kg)       8      8           0
+  Removed 2 processes and kept 1, with 0 warnings.
+  The largest relative difference is 0, and the tolerance is 1e-9.
+
+  """
+
+const folded_chair = """
+  unit kg mass 1
+  unit item count 1
+  substance CO2 kg
+
+  process chair item 'Office chair'
+    emits 8 kg CO2
+
+  """
+
+test "fold carries the title over, and doesn't print it" with scenarios {
+  with_model(seating, () => {
+    expect run_command("fold in out") == CommandResult { stdout: chair_report }
+    expect run_command("show out").stdout == "title 'Seating range, 2026 data'\n" + folded_chair
+  })
+}
+
+// Titles for `seating`, and the removed name that each would give away.
+const leaking_titles = [
+  ("Chairs of Harbor steel", "Harbor steel"),
+  ("UPLANDFOAM, 2026", "Upland foam"),
+  ("Without sup101", "sup-101"),
+  ("Méridian's chairs", "Meridian"),
+]
+
+fn leak_refusal(secret: Str, title: Str) -> CommandResult {
+  refusal(1, "the confidential \"{secret}\" would survive in \"{title}\": rename one of them")
+}
+
+test "a title that names a removed process or its company isn't carried over" with scenarios {
+  (title, secret) = leaking_titles[each(0..leaking_titles.size)]
+  with_model(seating.replace("Seating range, 2026 data", title) + "\ncompany Meridian", () => {
+    expect run_command("fold in out") == leak_refusal(secret, title)
+    expect read_file_bytes("out") is none
+  })
+}
+
+test "a title changes no figure, and nothing that fold or totals prints" (seed: u64)
+    with scenarios {
+  text = listing.render(samples.with_companies(samples.random_model(seed), seed))
+  options = each("", "--max-share 60 --blend")
+  with_model(text, () => {
+    write_file("titled.txt", text + "title Annual")
+    expect run_command("pack titled.txt titled") == CommandResult {}
+    expect run_command("totals titled") == run_command("totals in")
+
+    plain = run_command("fold in plain {options}")
+    expected = "title Annual\n" + run_command("show plain").stdout
+    expect plain.exit_code == 0 and run_command("fold titled out {options}") == plain
+    expect run_command("show out").stdout == expected
+  })
+}

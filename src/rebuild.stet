@@ -7,9 +7,10 @@ import ./recipes { Recipe }
 pub data Survivor { position: Size, recipe: Recipe }
 
 // The survivors have to be in order, and their recipes may only consume each other's products.
-pub fn model_of(source: Model, survivors: [Survivor]) -> Model {
+pub fn model_of(source: Model, survivors: [Survivor], title: Text?) -> Model {
   require survivors.all(survivor => survivor.position < source.processes.size)
 
+  claim result.title == title
   claim result.processes.size == survivors.size
   claim every at, survivor in survivors {
     result.processes[at].id == source.processes[survivor.position].id
@@ -51,7 +52,9 @@ pub fn model_of(source: Model, survivors: [Survivor]) -> Model {
     Process { id: process.id, name: process.name, unit, inputs, emissions }
   })
 
-  Model.new(units, substances, processes) catch e { panic("the reduced model is invalid: {e}") }
+  Model.new(units, substances, processes, title) catch e {
+    panic("the reduced model is invalid: {e}")
+  }
 }
 
 // Numbers the rows of a table that are kept from 0 again, in the same order.
