@@ -3,7 +3,7 @@
 // that much of their recipes to the customer's own.
 import ./exposure { Contribution, Exposure, Percent }
 import ./ledgers { Ledger, Need }
-import ./model { Model, keeps_public_processes }
+import ./model { Model, Title, keeps_public_processes }
 import ./network { Network }
 import ./rebuild { Survivor }
 import ./recipes { Recipe, Term, confidential_inputs, public_inputs }
@@ -19,14 +19,25 @@ pub data Warning { customer: Size, figure: Figure, cause: Exposure }
 
 pub type Figure = input(Size) | emission(Size)
 
-pub fn fold(source: Model, protection: Protection = Protection {}) -> Folded {
+pub fn fold(
+  source: Model,
+  protection: Protection = Protection {},
+  new_title: Title? = none,
+) -> Folded {
   claim if succeeds {
     every process in source.processes { recipes.has_compatible_units(source, process) }
   }
 
   // The public processes all come out, in order and under their own names, and nothing else does.
   claim if succeeds { keeps_public_processes(source, result.reduced) }
-  claim if succeeds { result.reduced.title == source.title }
+
+  claim if succeeds {
+    if new_title is some(title) {
+      result.reduced.title == title
+    } else {
+      result.reduced.title == source.title
+    }
+  }
 
   all_recipes = recipes.of(source)
 
@@ -90,7 +101,8 @@ pub fn fold(source: Model, protection: Protection = Protection {}) -> Folded {
     warnings.extend(outcome.warnings)
   }
 
-  Folded { reduced: rebuild.model_of(source, survivors, source.title), warnings, blended_count }
+  reduced = rebuild.model_of(source, survivors, new_title else source.title)
+  Folded { reduced, warnings, blended_count }
 }
 
 // A public process. `purchases` are the confidential products in its own recipe.

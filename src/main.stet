@@ -7,7 +7,7 @@ import ./exposure { Percent }
 import ./folding { Protection, Warning }
 import ./leaks
 import ./listing
-import ./model { Model }
+import ./model { Model, Title }
 import ./model_file
 import ./report
 import ./totals
@@ -25,6 +25,7 @@ data FoldOptions {
   max_share: Percent = 100.0,   // warn if one supplier has more than this share of a figure
   blend: Bool = false,          // turn the folded inputs of each exposed process into emissions
   strict: Bool = false,         // write nothing if any warning remains
+  title: Title? = none,         // give the reduced model this title instead of the original's
 }
 
 fn FoldOptions.protection(self) -> Protection {
@@ -34,7 +35,7 @@ fn FoldOptions.protection(self) -> Protection {
 Command is cli.Cli
 
 FoldOptions is cli.Cli {
-  tolerance as "--tolerance X", max_share as "--max-share PERCENT"
+  tolerance as "--tolerance X", max_share as "--max-share PERCENT", title as "--title TEXT"
 }
 
 table BadOutput | message: Str {
@@ -133,11 +134,12 @@ fn fold(input: Path, output: Path, options: FoldOptions) {
   // What's saved is a fold of the input, and standard error has taken each of that fold's warnings.
   claim before io.save(_, bytes, _) {
     any read_model(path) returned original {
-      any folding.fold(unfolded, protection) returned outcome {
+      any folding.fold(unfolded, protection, new_title) returned outcome {
         path == input
           and identical(unfolded, original)
           and identical(protection.max_share, options.max_share)
           and protection.blend == options.blend
+          and new_title == options.title
           and bytes == model_file.encode(outcome.reduced)
           and every warning in outcome.warnings {
             any Stderr.write(line) returned :done {
@@ -150,7 +152,7 @@ fn fold(input: Path, output: Path, options: FoldOptions) {
 
   // A strict fold saves only what has no warning. Otherwise it prints them all, and says how many.
   claim before io.save(_, bytes, _) {
-    any folding.fold(_, _) returned outcome {
+    any folding.fold(_, _, _) returned outcome {
       bytes == model_file.encode(outcome.reduced)
         and (if options.strict { outcome.warnings.is_empty() })
     }
@@ -158,7 +160,7 @@ fn fold(input: Path, output: Path, options: FoldOptions) {
 
   claim if fails Exposed { count } {
     options.strict and count > 0 and io.save never called and any read_model(_) returned original {
-      any folding.fold(_, _) returned outcome {
+      any folding.fold(_, _, _) returned outcome {
         count == outcome.warnings.size and every warning in outcome.warnings {
           any Stderr.write(line) returned :done {
             line == report.warning_line(original, warning).bytes
@@ -183,7 +185,7 @@ fn fold(input: Path, output: Path, options: FoldOptions) {
   if io.is_same_file(input, output) { fail BadOutput.is_input }
   if is_printed_to(output) { fail BadOutput.is_printed }
   source = read_model(input)
-  folded = folding.fold(source, options.protection())
+  folded = folding.fold(source, options.protection(), options.title)
   file = model_file.encode(folded.reduced)
 
   reduced = model_file.decode(file) catch e { panic("the new file can't be read back: {e}") }

@@ -662,5 +662,49 @@ test "a title changes no figure, and nothing that fold or totals prints" (seed: 
     expected = "title Annual\n" + run_command("show plain").stdout
     expect plain.exit_code == 0 and run_command("fold titled out {options}") == plain
     expect run_command("show out").stdout == expected
+
+    expect run_command("fold in given --title Annual {options}") == plain
+    expect read_file_bytes("given") == read_file_bytes("out")
+  })
+}
+
+test "--title replaces the title, and a wrong one leaves the output as it was" with scenarios {
+  wrong = each("", "é".repeat(500) + "x", "a\tb", "a\nb", "\u{1b}[2J")
+  with_model(seating, () => {
+    expect run_command("fold in out --title 'Chair footprint for retailers' --strict")
+      == CommandResult { stdout: chair_report }
+
+    refused = run_command("fold in out --title '{wrong}'")
+    expect refused.exit_code == 2 and refused.stdout == ""
+    expect refused.stderr.contains("--title") and refused.stderr.contains("1 to 1000 bytes")
+    expect run_command("show out").stdout
+      == "title 'Chair footprint for retailers'\n" + folded_chair
+  })
+}
+
+test "--title takes any title, but not an option that follows it" with scenarios {
+  title = each("é".repeat(500), " 2026 ", "-draft-")
+  with_model(seating, () => {
+    expect run_command("fold in out --title --strict").exit_code == 2
+    expect run_command("fold in out --title='{title}'").exit_code == 0
+    expect model_file.decode(read_file_bytes("out") else panic("fold succeeded")).title == title
+  })
+}
+
+test "--title can't name a removed process or its company, but can replace a title that does"
+    with scenarios {
+  (title, secret) = leaking_titles[each(0..leaking_titles.size)]
+  with_model(seating + "\ncompany Meridian", () => {
+    expect run_command("fold in out --title \"{title}\"") == leak_refusal(secret, title)
+    expect read_file_bytes("out") is none
+
+    write_file(
+      "leaking.txt",
+      seating.replace("Seating range, 2026 data", title) + "\ncompany Meridian",
+    )
+    expect run_command("pack leaking.txt leaking") == CommandResult {}
+    expect run_command("fold leaking out --title Chairs") == CommandResult { stdout: chair_report }
+    expect read_file_bytes("out")
+      == model_file.encode(listing.parse("title Chairs\n" + folded_chair))
   })
 }

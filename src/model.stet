@@ -10,6 +10,8 @@ pub fn is_label(text: Str) -> Bool {
   1 <= text.size <= max_label_bytes and not text.chars.any(char => char.is_unsafe_to_print())
 }
 
+pub type Title = Text where is_label(it), "must have 1 to 1000 bytes, and no control characters"
+
 // `scale` is the unit's size, relative to the others of its dimension.
 pub data Unit { name: Text, dimension: Text, scale: F64 }
 

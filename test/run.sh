@@ -15,6 +15,14 @@ if grep -aiE 'sup-|Halvorsen|Okafor|Brightwater' shared.sfp report; then
   exit 1
 fi
 
+# A title may come before the files, and has to be UTF-8.
+"$PROGRAM" fold --title 'Vélos, 2026' full.sfp titled.sfp > report 2> warnings
+test "$("$PROGRAM" show titled.sfp | head -n 1)" = "title 'Vélos, 2026'"
+code=0
+"$PROGRAM" fold full.sfp untitled.sfp --title "$(printf 'V\351los')" 2> error || code=$?
+test "$code" = 2
+test ! -e untitled.sfp
+
 # A file mustn't be written without its warnings, but a fold that has none loses nothing.
 code=0
 "$PROGRAM" fold full.sfp unwarned.sfp > report 2> /dev/full || code=$?
