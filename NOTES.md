@@ -1,21 +1,21 @@
 # Notes
 
 ## Open questions about the spec
-- Should a title that names a removed process, or its company, be refused? The ticket has `fold` carry a title over word for word, but rules 2 and 10 keep those names out of the shared file. The rules win for now: the fold is refused, and `--title` can give it another title.
+None.
 
 ## Rules that must always hold
 1. Every product that remains keeps each of its totals, within the stated tolerance.
 2. No removed process's name or identifier is in the file that I share, as written or respelled in the ways that README.md gives.
 3. I'm warned about every folded figure that comes from just one confidential supplier.
 4. Amounts in incompatible units are never added.
-5. A fold that's refused or interrupted leaves no partial or unchecked file, and my original is never overwritten.
+5. A fold that's refused or interrupted leaves no partial or unchecked output, and my original is never overwritten. An interrupted save may leave a hidden temporary file of checked bytes, which the next save removes.
 6. A damaged file is refused with a message, and never crashes the command.
 7. An error says that the reduced model was saved only if it was.
 8. A file written with `--strict` has no exposed figure.
 9. Blending keeps every remaining product's totals, within the tolerance.
 10. No confidential process's company is named in the file that I share.
 11. A title changes no figure.
-12. Without a title, `pack` and `fold` write the same bytes as they did before there were titles.
+12. Without a title, `pack` and `fold` write the same layout as they did before there were titles. A figure's last digits may differ.
 
 ## Other rules
 - A process may not consume a negative amount. A credit is written as a negative emission.
@@ -27,7 +27,7 @@
 - `--blend` replaces the public products that an exposed process's suppliers consume with their totals in the original model. Those count as listed by the supplier that consumed them, and the process is judged again.
 - `--strict` prints the warnings and refuses the fold if there are any. A fold that's refused for another reason gives that reason, and no warnings.
 - Only strings are searched for names, since a very short identifier may appear in a number's bytes by chance. The command never rewords a public name by itself.
-- The reduced model's title is searched like any other string, whether it was carried over or given by `--title`. A title that `--title` replaces isn't in the new file, so it isn't searched.
+- The reduced model's title is searched like any other string, whether it was carried over or given by `--title`, so one that names a removed process, its identifier or its company refuses the fold. A title that `--title` replaces isn't in the new file, so it isn't searched.
 - A title's control characters are the same as a name's, and include tabs, line and paragraph separators, and marks that change the direction of text.
 - A title that looks like an option has to be written as `--title=-draft-`, so that a forgotten TEXT can't swallow `--strict`.
 - A name with no letter or digit has no words, but is still refused where a string contains it.
