@@ -535,6 +535,18 @@ test "fold refuses to overwrite its input, or to take a tolerance that allows an
   })
 }
 
+const holds_confidential =
+  "the output holds confidential processes, so it won't be replaced: are the arguments swapped?"
+
+test "swapped arguments leave the full model alone" with scenarios {
+  with_model(bicycle, () => {
+    full = read_file_bytes("in")
+    expect run_command("fold in out").exit_code == 0
+    expect run_command("fold out in") == refusal(2, holds_confidential)
+    expect read_file_bytes("in") == full
+  })
+}
+
 test "whatever fails, the output is the old file or the new one" with scenarios {
   with_model(bicycle, () => {
     write_file("out", "earlier")
