@@ -1,4 +1,5 @@
 // These tests run the real main on a simulated machine.
+import file_details
 import random
 import system { FakeDisk, FakeStdout }
 import server/scenarios { CommandResult, read_file_bytes, run_command, write_file }
@@ -547,6 +548,65 @@ test "swapped arguments leave the full model alone" with scenarios {
   })
 }
 
+test "a model is replaced exactly when it has no confidential process" (seed: u64) with scenarios {
+  sample = samples.random_model(seed, 3)
+  earlier = each(sample, samples.with_companies(sample, seed))
+  file = model_file.encode(listing.parse(listing.render(earlier) + each("", "title Annual")))
+  with_model(trailer, () => {
+    write_file("out", file)
+    outcome = run_command("fold in out {each("", "--strict", "--blend --strict")}")
+    if earlier.processes.any(process => process.is_confidential) {
+      expect outcome == refusal(2, holds_confidential)
+      expect read_file_bytes("out") == file
+    } else {
+      expect outcome.exit_code != 2
+      expect (read_file_bytes("out") != file) == (outcome.exit_code == 0)
+    }
+  })
+}
+
+test "a model that's damaged, or of a later version, may be a full one, and is left alone" (
+  seed: u64,
+) with scenarios {
+  var rng = random.new(seed), file = model_file.encode(listing.parse(bicycle))
+  at = rng.between(9, file.size - 1)
+  match each(0..3) {
+    0 => file.truncate(at)
+    1 => file[at] ^= 1
+    else => file[4] = 4
+  }
+
+  with_model(bicycle, () => {
+    write_file("out", file)
+    outcome = run_command("fold in out")
+    expect outcome.exit_code == 2 and outcome.stdout == ""
+    expect outcome.stderr.starts_with("footfold: the output may hold confidential processes")
+    expect read_file_bytes("out") == file
+  })
+}
+
+test "so is a file that can be written but not read" with scenarios {
+  with_model(bicycle, () => {
+    write_file("out", "earlier")
+    scenarios.main_host().edit_disk(disk => {
+      with Fs, Disk, FileInfo, FileControl = edit disk { file_details.chmod("out", 0o200) }
+    })
+
+    expect run_command("fold in out") == refusal(2, "\"out\": permission denied")
+    expect scenarios.read_file("out") == "earlier"
+    expect run_command("pack in.txt out") == CommandResult {}
+  })
+}
+
+test "fold replaces a file that isn't a model, and pack replaces anything" with scenarios {
+  with_model(bicycle, () => {
+    write_file("out", each("", "SFP", bicycle))
+    expect run_command("fold in out").exit_code == 0
+    expect run_command("show out").stdout.contains("City bicycle")
+    expect run_command("pack in.txt in") == CommandResult {}
+  })
+}
+
 test "whatever fails, the output is the old file or the new one" with scenarios {
   with_model(bicycle, () => {
     write_file("out", "earlier")
@@ -555,8 +615,16 @@ test "whatever fails, the output is the old file or the new one" with scenarios 
 }
 
 test "two commands on the same files act as if one ran after the other" with scenarios {
-  other = each("fold in out", "pack in.txt out", "show out")
-  with_model(bicycle, () => scenarios.check_concurrent("fold in out", other))
+  (first, second) = each(
+    ("fold in out", "fold in out"),
+    ("fold in out", "pack in.txt out"),
+    ("pack in.txt out", "fold in out"),
+    ("fold in out", "show out"),
+  )
+  with_model(bicycle, () => {
+    if each(true, false) { write_file("out", "earlier") }
+    scenarios.check_concurrent(first, second)
+  })
 }
 
 const seating = """

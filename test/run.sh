@@ -50,6 +50,24 @@ code=0
 test "$code" = 2
 cmp full.sfp original.sfp
 
+# Nor is a full model replaced when it isn't the input, by any of its names.
+for name in full.sfp link.sfp /dev/fd/3; do
+  code=0
+  "$PROGRAM" fold shared.sfp $name > report 2> error 3<> full.sfp || code=$?
+  test "$code" = 2
+  grep -q 'holds confidential processes' error
+  cmp full.sfp original.sfp
+done
+
+# Anything else is, by any of its names, and however large it is.
+truncate -s 100M huge
+for name in huge /dev/fd/3; do
+  echo earlier > other
+  "$PROGRAM" fold full.sfp $name > report 2> warnings 3<> other
+done
+cmp shared.sfp huge
+cmp shared.sfp other
+
 # However the output is named, it never shares a file or a pipe with the comparison or the warnings.
 is_refused() {
   code=0
