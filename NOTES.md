@@ -1,7 +1,7 @@
 # Notes
 
 ## Open questions about the spec
-None.
+- Is a damaged model, or one of a later version, an output that `fold` "can't read to find out"? For now it is: a file that begins with `SFPM` and can't be decoded may be a full model, so `fold` leaves it alone and exits with 2, even if it was only a shared one.
 
 ## Rules that must always hold
 1. Every product that remains keeps each of its totals, within the stated tolerance.
@@ -16,6 +16,7 @@ None.
 10. No confidential process's company is named in the file that I share.
 11. A title changes no figure.
 12. Without a title, `pack` and `fold` write the same layout as they did before there were titles. A figure's last digits may differ.
+13. `fold` never replaces a model that has a confidential process.
 
 ## Other rules
 - A process may not consume a negative amount. A credit is written as a negative emission.
@@ -26,6 +27,7 @@ None.
 - Below 100, `--max-share` refuses a fold as too large if the inputs behind one unit of a directly bought product overflow, however little of it is bought.
 - `--blend` replaces the public products that an exposed process's suppliers consume with their totals in the original model. Those count as listed by the supplier that consumed them, and the process is judged again.
 - `--strict` prints the warnings and refuses the fold if there are any. A fold that's refused for another reason gives that reason, and no warnings.
+- `fold` looks at its output before it reads its input, and again as it saves. A full model that's saved there in between is kept too, unless it lands in the instant before the rename, or replaces a file of a megabyte or more that's no model, which `fold` doesn't read to the end.
 - Only strings are searched for names, since a very short identifier may appear in a number's bytes by chance. The command never rewords a public name by itself.
 - The reduced model's title is searched like any other string, whether it was carried over or given by `--title`, so one that names a removed process, its identifier or its company refuses the fold. A title that `--title` replaces isn't in the new file, so it isn't searched.
 - A title's control characters are the same as a name's, and include tabs, line and paragraph separators, and marks that change the direction of text.

@@ -1,4 +1,5 @@
 import cli
+import file_changes { Snapshot }
 import io
 import system
 import unix { Stderr }
@@ -41,6 +42,8 @@ FoldOptions is cli.Cli {
 table BadOutput | message: Str {
   is_input      | "the output would overwrite the input"
   is_printed    | "the output can't be standard output or standard error"
+  is_full       | "the output holds confidential processes, so it won't be replaced: are the arguments swapped?"
+  may_be_full   | "the output may hold confidential processes, but is damaged or of a later version: remove it first"
 }
 
 BadOutput is Shown {
@@ -76,12 +79,76 @@ fn is_printed_to(path: Path) -> Bool {
 
 fn read_model(path: Path) -> Model { model_file.decode(io.read(path)) }
 
-// A failing disk may report its error after the new file has taken the old one's place.
-fn save(path: Path, bytes: [u8]) {
-  io.save(path, bytes) catch io.Error(cause) {
-    if cause.reason is :other { fail LateFailure.save_in_doubt(cause) }
-    fail cause
+// Fails if the output may be a full model. Otherwise it returns what the output holds, or none for
+// a device, a folder or a large file of another kind.
+fn check_output(path: Path) -> Snapshot? {
+  claim if succeeds and result is some(earlier) and earlier.bytes is some(file) {
+    not model_file.has_header(file)
+      or every process in model_file.decode(file).processes { not process.is_confidential }
   }
+
+  if io.stat(path) is some(stat) and (stat.kind != :file or is_large_and_no_model(path)) {
+    return none
+  }
+
+  earlier = file_changes.snapshot(path)
+  if earlier.bytes is some(file) and model_file.has_header(file) {
+    found = model_file.decode(file) catch _ { fail BadOutput.may_be_full }
+    if found.processes.any(process => process.is_confidential) { fail BadOutput.is_full }
+  }
+
+  earlier
+}
+
+// Reading the whole of such a file could fill memory.
+fn is_large_and_no_model(path: Path) -> Bool {
+  io.open(path).read_exact(0, 1 << 20) is some(start) and not model_file.has_header(start)
+}
+
+// Another command may save a full model there at any time, so this only replaces what it checked.
+fn save_reduced(path: Path, bytes: [u8]) {
+  claim before Snapshot.replace_if_unchanged(earlier, to, saved, _) {
+    to == path
+      and saved == bytes
+      and last check_output(path) returned checked
+      and identical(checked, some(earlier))
+  }
+
+  claim before io.save(to, saved, _) {
+    to == path and saved == bytes and check_output(path) returned _
+  }
+
+  claim succeeds == (Snapshot.replace_if_unchanged returned _ or io.save returned _)
+  claim never uses files except [files.read, Snapshot.replace_if_unchanged, io.save]
+
+  while check_output(path) is some(earlier) {
+    earlier.replace_if_unchanged(path, bytes) catch cause {
+      if cause.reason is :changed { continue }
+
+      // A name such as /dev/fd/3 can only be written directly.
+      if cause.reason is :invalid { break }
+      fail_to_save(cause)
+    }
+
+    return
+  }
+
+  io.save(path, bytes) catch cause { fail_to_save(cause) }
+}
+
+fn save_packed(path: Path, bytes: [u8]) {
+  io.save(path, bytes) catch cause {
+    if cause.reason is not :busy { fail_to_save(cause) }
+
+    // A fold is replacing the same file, and an update waits its turn.
+    io.update(path, _ => copy bytes) catch later { fail_to_save(later) }
+  }
+}
+
+// A failing disk may report its error after the new file has taken the old one's place.
+fn fail_to_save(cause: io.Error) -> never {
+  if cause.reason is :other { fail LateFailure.save_in_doubt(cause) }
+  fail cause
 }
 
 // `io.print_error` won't do here, since it ignores a write that fails.
@@ -101,7 +168,7 @@ fn print_warnings(source: Model, warnings: [Warning]) {
 
 fn fold(input: Path, output: Path, options: FoldOptions) {
   // Nothing is saved unless those very bytes have been read back and have passed both checks.
-  claim before io.save(_, bytes, _) {
+  claim before save_reduced(_, bytes) {
     any read_model(_) returned original {
       any model_file.decode(read_back) returned written {
         read_back == bytes
@@ -113,7 +180,7 @@ fn fold(input: Path, output: Path, options: FoldOptions) {
 
   // What those checks come to: the saved bytes hold the input's public products and no others, with
   // their totals, and none of that model's strings names a removed process.
-  claim before io.save(_, bytes, _) {
+  claim before save_reduced(_, bytes) {
     any read_model(path) returned original {
       any model_file.decode(read_back) returned written {
         path == input
@@ -132,7 +199,7 @@ fn fold(input: Path, output: Path, options: FoldOptions) {
   }
 
   // What's saved is a fold of the input, and standard error has taken each of that fold's warnings.
-  claim before io.save(_, bytes, _) {
+  claim before save_reduced(_, bytes) {
     any read_model(path) returned original {
       any folding.fold(unfolded, protection, new_title) returned outcome {
         path == input
@@ -151,7 +218,7 @@ fn fold(input: Path, output: Path, options: FoldOptions) {
   }
 
   // A strict fold saves only what has no warning. Otherwise it prints them all, and says how many.
-  claim before io.save(_, bytes, _) {
+  claim before save_reduced(_, bytes) {
     any folding.fold(_, _, _) returned outcome {
       bytes == model_file.encode(outcome.reduced)
         and (if options.strict { outcome.warnings.is_empty() })
@@ -159,31 +226,35 @@ fn fold(input: Path, output: Path, options: FoldOptions) {
   }
 
   claim if fails Exposed { count } {
-    options.strict and count > 0 and io.save never called and any read_model(_) returned original {
-      any folding.fold(_, _, _) returned outcome {
-        count == outcome.warnings.size and every warning in outcome.warnings {
-          any Stderr.write(line) returned :done {
-            line == report.warning_line(original, warning).bytes
+    options.strict
+      and count > 0
+      and save_reduced never called
+      and any read_model(_) returned original {
+        any folding.fold(_, _, _) returned outcome {
+          count == outcome.warnings.size and every warning in outcome.warnings {
+            any Stderr.write(line) returned :done {
+              line == report.warning_line(original, warning).bytes
+            }
           }
         }
       }
-    }
   }
 
-  claim before io.save(path, _, _) { io.is_same_file(input, path) returned false }
-  claim before io.save(path, _, _) { is_printed_to(path) returned false }
+  claim before save_reduced(path, _) { io.is_same_file(input, path) returned false }
+  claim before save_reduced(path, _) { is_printed_to(path) returned false }
 
   // It writes no file but the output, and never reports success without having saved that.
-  claim before io.save(path, _, _) { path == output }
-  claim if succeeds { io.save(output, _, _) returned _ }
-  claim never uses files except [files.read, io.save]
+  claim before save_reduced(path, _) { path == output }
+  claim if succeeds { save_reduced(output, _) returned _ }
+  claim never uses files except [files.read, save_reduced]
 
   // A failure says that the model was saved if it was, and only then.
-  claim if fails and io.save(_, _, _) returned _ { fails LateFailure(:comparison_lost(_)) }
-  claim if fails LateFailure(:comparison_lost(_)) { io.save(output, _, _) returned _ }
+  claim if fails and save_reduced(_, _) returned _ { fails LateFailure(:comparison_lost(_)) }
+  claim if fails LateFailure(:comparison_lost(_)) { save_reduced(output, _) returned _ }
 
   if io.is_same_file(input, output) { fail BadOutput.is_input }
   if is_printed_to(output) { fail BadOutput.is_printed }
+  _ = check_output(output)
   source = read_model(input)
   folded = folding.fold(source, options.protection(), options.title)
   file = model_file.encode(folded.reduced)
@@ -198,7 +269,7 @@ fn fold(input: Path, output: Path, options: FoldOptions) {
     fail Exposed { count: folded.warnings.size }
   }
 
-  save(output, file)
+  save_reduced(output, file)
   io.with_stdout(add => {
     for product in products { add(report.comparison_table(source, product)) }
     blended_count: Size? = if options.blend { folded.blended_count } else { none }
@@ -210,10 +281,11 @@ fn fold(input: Path, output: Path, options: FoldOptions) {
 
 fn pack(input: Path, output: Path) {
   claim before io.save(path, _, _) { io.is_same_file(input, path) returned false }
-  claim never uses files except [files.read, io.save]
+  claim before io.update(path) { io.is_same_file(input, path) returned false }
+  claim never uses files except [files.read, io.save, io.update]
 
   if io.is_same_file(input, output) { fail BadOutput.is_input }
-  save(output, model_file.encode(listing.parse(io.read_text(input))))
+  save_packed(output, model_file.encode(listing.parse(io.read_text(input))))
 }
 
 fn show(input: Path) {

@@ -592,7 +592,7 @@ test "so is a file that can be written but not read" with scenarios {
       with Fs, Disk, FileInfo, FileControl = edit disk { file_details.chmod("out", 0o200) }
     })
 
-    expect run_command("fold in out") == refusal(2, "\"out\": permission denied")
+    expect run_command("fold in out") == refusal(2, "\"out\": access is denied")
     expect scenarios.read_file("out") == "earlier"
     expect run_command("pack in.txt out") == CommandResult {}
   })

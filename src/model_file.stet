@@ -113,11 +113,14 @@ fn put_exchanges(edit out: List<u8>, exchanges: [Exchange]) {
   }
 }
 
+// Whether a file begins as a model does, whatever its version and however damaged the rest is.
+pub fn has_header(file: [u8]) -> Bool { file.starts_with(magic) }
+
 pub fn decode(file: [u8]) -> Model fails Damaged {
   // Only a release proves `must not panic`, but `stet prove` proves this.
   claim never panics
 
-  if not file.starts_with(magic) or file.size <= magic.size + checksum_size { fail :not_a_model }
+  if not has_header(file) or file.size <= magic.size + checksum_size { fail :not_a_model }
   version = file[magic.size]
   if not (first_version <= version <= title_version) { fail :unknown_version(version) }
   body = file[..file.size - checksum_size]
