@@ -269,6 +269,43 @@ test "--strict changes a fold only if it has a warning" (seed: u64) with scenari
   })
 }
 
+// Expects a strict fold to be refused for one warning, and no other.
+fn expect_exposed(text: Str, options: Str, warning: Str) {
+  stderr = "warning: {warning}\nfootfold: 1 figure is exposed, so --strict refuses the fold\n"
+  with_model(text, () => {
+    expect run_command("fold in out --strict {options}") == CommandResult { exit_code: 1, stderr }
+    expect read_file_bytes("out") is none
+  })
+}
+
+test "offset power doesn't hide a lone supplier" with scenarios {
+  (lines, dyed, used) = each(
+    ("emits 0.7 kg CO2\nemits -0.7 kg CO2", 0.05, 1000),
+    ("emits 700 g CO2\nemits -0.7 kg CO2", 0.05, 1000),
+    ("emits 0.1 kg CO2\nemits 0.2 kg CO2\nemits -0.3 kg CO2", 0.002, 100),
+  )
+  text = """
+    unit kg mass 1
+    unit g mass 0.001
+    unit kWh energy 1
+    substance CO2 kg
+    process chair kg Chair
+      uses 1 kg s1
+      uses 1 kg s2
+    process power kWh "Offset power"
+      {lines}
+    confidential process s1 kg Dyer
+      emits {dyed} kg CO2
+    confidential process s2 kg Smelter
+      uses {used} kWh power
+    """
+  expect_exposed(
+    text,
+    "--blend",
+    "chair: the folded emission of CO2 comes from just one confidential supplier, Dyer (s1)",
+  )
+}
+
 test "blending never gets a sound model refused" (seed: u64) with scenarios {
   source = each(samples.random_model(seed), samples.model_with_loop(seed, 70, 0.985))
   with_model(listing.render(source), () => {
