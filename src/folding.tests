@@ -604,6 +604,17 @@ test "a product whose total cancels out doesn't make the one who consumes it a s
   expect folded.warnings.map(warning => warning.cause) == [:only_from(1)]
 }
 
+fn warned_figures(source: Model, protection: Protection) -> Set<(Size, Figure)> {
+  Set.of(fold(source, protection).warnings.map(warning => (warning.customer, warning.figure)))
+}
+
+test "lines that cancel out take no warning away, wherever they are" (seed: u64) {
+  source = samples.random_model(seed, 200)
+  protection = each(Protection {}, blending)
+  changed = samples.with_cancelling_lines(source, seed, is_confidential: each(true, false))
+  expect warned_figures(changed, protection).has_all(warned_figures(source, protection))
+}
+
 // The model in which every supplier emits the totals of the public products that it consumed.
 fn plainly_blended(source: Model) -> Model {
   var processes = copy source.processes

@@ -147,6 +147,27 @@ pub fn with_offset_supplier(source: Model, seed: u64) -> Model {
   Model.new(units, source.substances, processes) catch e { panic("{e}") }
 }
 
+// The same model, in which each process of one kind also has large lines that cancel out.
+pub fn with_cancelling_lines(source: Model, seed: u64, is_confidential: Bool) -> Model {
+  var rng = random.new(seed +% 2), processes = copy source.processes
+  for edit process in processes {
+    if process.is_confidential != is_confidential { continue }
+    for target, substance in source.substances {
+      var sum = 0.0
+      for _ in 0..rng.between(1, 3) {
+        (amount, unit) = (1e8 * rng.float(), unit_like(edit rng, substance.unit))
+        process.emissions.push(Exchange { target, amount: amount / units[unit].scale, unit })
+        sum += amount
+      }
+
+      unit = unit_like(edit rng, substance.unit)
+      process.emissions.push(Exchange { target, amount: -sum / units[unit].scale, unit })
+    }
+  }
+
+  Model.new(units, source.substances, processes) catch e { panic("{e}") }
+}
+
 // The same model, with most of its processes run by a few companies.
 pub fn with_companies(source: Model, seed: u64) -> Model {
   var rng = random.new(seed +% 1), processes = copy source.processes
