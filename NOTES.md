@@ -37,7 +37,7 @@
 - The search's tables take up to a kilobyte for each byte of the confidential names, identifiers and companies, and the fold is refused if they'd pass 4 GB. That's several hundred thousand short names, or about 100,000 long ones in mixed alphabets.
 - The search is slow where a string nearly matches long names at hundreds of places. 5,000 public names like `ab ab ab …`, of 1,000 bytes each, take about 3 seconds against `abab…a`.
 - The options and companies cost more where every product reaches thousands of confidential processes. With 2,000 of them in one loop, they take about 2.5 to 3 times as long. If that loop is a single ring, with 700 companies scattered along it, a fold of one substance takes 5 seconds in place of 1.
-- A customer's own share of a figure doesn't count as a second supplier, and nor does an amount of zero. Nor do other suppliers whose shares together come to no more than 1e-12 of all that the suppliers add to the figure, with credits counted as emissions, as when they cancel out.
+- A customer's own share of a figure doesn't count as a second supplier, and nor does an amount of zero. Nor do other suppliers whose shares together come to no more than 1e-12 of all that the suppliers add to the figure, with credits counted as emissions, as when they cancel out. With `--blend`, that counts each line of the public products that they consume, and the fold is refused as too large if that sum overflows.
 - In the reduced model, each amount is in the unit of its product or substance, repeats are added up, zeros are dropped and lists are in table order. That goes for untouched processes too, so that they look no different.
 - Units and substances that the reduced model doesn't use are dropped.
 - A loop that passed through a confidential process may leave a product consuming some of itself.

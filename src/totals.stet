@@ -40,30 +40,40 @@ pub fn by_recipes(source: Model, all_recipes: [Recipe]) -> List<Footprint> {
     every footprint in result { is_in_order(footprint, source.substances.size) }
   }
 
-  var customers = List.filled_by(source.processes.size, _ => List<Term>())
-  var emitters = List.filled_by(source.substances.size, _ => List<Term>())
-  for process, recipe in all_recipes {
-    for input in recipe.inputs {
-      customers[input.target].push(Term { ..input, target: process })
-    }
+  var chain = to_customers(source, all_recipes)
+  along(source, edit chain, all_recipes, cancelled: [])
+}
 
-    for emission in recipe.emissions {
-      emitters[emission.target].push(Term { ..emission, target: process })
-    }
+// Leads from each product to the processes that consume it.
+pub fn to_customers(source: Model, all_recipes: [Recipe]) -> Network {
+  Network.new(source, by_target(source.processes.size, all_recipes, recipe => recipe.inputs[..]))
+}
+
+// Spreads the recipes' emissions along `chain`. For each process that it has, `cancelled` says how
+// much more its lines would come to if its credits were emissions, which only adds to `gross`.
+pub fn along(
+  source: Model,
+  edit chain: Network,
+  all_recipes: [Recipe],
+  cancelled: [List<Term>],
+) -> List<Footprint> {
+  claim if succeeds { result.size == source.processes.size }
+  claim if succeeds {
+    every footprint in result { is_in_order(footprint, source.substances.size) }
   }
 
-  var chain = Network.new(source, customers)
+  emitters = by_target(source.substances.size, all_recipes, recipe => recipe.emissions[..])
+  cancellers = by_target(source.substances.size, cancelled, terms => terms[..])
   var footprints = List.filled_by(source.processes.size, _ => List<Total>())
-  for substance, terms in emitters {
+  for substance in 0..source.substances.size {
     invariant every footprint in footprints { is_in_order(footprint, substance) }
 
-    // A network only spreads positive amounts, so the credits go through it separately. A NaN from
-    // an overflow passes this filter, so that it's caught below.
-    for sign in [1.0, -1.0] {
-      seeds = terms.filter(term => term.amount.sign() != -sign)
-      for share in chain.spread(seeds.map(seed => Term { ..seed, amount: seed.amount.abs() })) {
-        add_share(edit footprints[share.target], substance, sign * share.amount)
-      }
+    for share in signed_shares(edit chain, emitters[substance]) {
+      add_share(edit footprints[share.target], substance, share.amount, share.amount.abs())
+    }
+
+    for share in chain.spread(cancellers[substance]) {
+      add_share(edit footprints[share.target], substance, 0.0, share.amount)
     }
   }
 
@@ -76,13 +86,39 @@ pub fn by_recipes(source: Model, all_recipes: [Recipe]) -> List<Footprint> {
   footprints
 }
 
-fn add_share(edit footprint: Footprint, substance: Size, amount: F64) {
+// Turns a list for each process into a list for each target, whose terms give the processes.
+fn by_target<T>(count: Size, processes: [T], terms_of: fn(T) -> [Term]) -> List<List<Term>> {
+  var lists = List.filled_by(count, _ => List<Term>())
+  for at, process in processes {
+    for term in terms_of(process) { lists[term.target].push(Term { ..term, target: at }) }
+  }
+
+  lists
+}
+
+// What one substance's emitters add to each product, and then what its credits take away.
+fn signed_shares(edit chain: Network, emitters: [Term]) -> List<Term> {
+  var shares = List<Term>()
+
+  // A network only spreads positive amounts, so the credits go through it separately. A NaN from
+  // an overflow passes this filter, so that it shows in the totals.
+  for sign in [1.0, -1.0] {
+    seeds = emitters.filter(term => term.amount.sign() != -sign)
+    for share in chain.spread(seeds.map(seed => Term { ..seed, amount: seed.amount.abs() })) {
+      shares.push(Term { ..share, amount: sign * share.amount })
+    }
+  }
+
+  shares
+}
+
+fn add_share(edit footprint: Footprint, substance: Size, net: F64, gross: F64) {
   claim if is_in_order(old footprint, substance + 1) { is_in_order(footprint, substance + 1) }
 
   if edit footprint.last() is some(total) and total.substance == substance {
-    total.net += amount
-    total.gross += amount.abs()
+    total.net += net
+    total.gross += gross
   } else {
-    footprint.push(Total { substance, net: amount, gross: amount.abs() })
+    footprint.push(Total { substance, net, gross })
   }
 }
