@@ -306,6 +306,26 @@ test "offset power doesn't hide a lone supplier" with scenarios {
   )
 }
 
+test "a supplier's emission that comes back through the customer is no second supplier's"
+    with scenarios {
+  text = """
+    unit kg mass 1
+    substance SF6 kg
+    process pallet kg Pallet
+      uses 1 kg s1
+      uses 1 kg s2
+    confidential process s1 kg Haulier
+      uses 0.001 kg pallet
+    confidential process s2 kg Smelter
+      emits 3 kg SF6
+    """
+  expect_exposed(
+    text,
+    "--blend",
+    "pallet: the folded emission of SF6 comes from just one confidential supplier, Smelter (s2)",
+  )
+}
+
 test "blending never gets a sound model refused" (seed: u64) with scenarios {
   source = each(samples.random_model(seed), samples.model_with_loop(seed, 70, 0.985))
   with_model(listing.render(source), () => {
