@@ -640,6 +640,49 @@ fn plainly_blended(source: Model) -> Model {
   Model.new(source.units, source.substances, processes)
 }
 
+// Whether blending adds nothing to a customer's emission once a supplier has stopped emitting.
+fn only_returns(source: Model, customer: Size, substance: Size, supplier: Size) -> Bool {
+  var processes = copy source.processes
+  for at, edit process in processes {
+    if process.is_confidential and plain_supplier(source, at) == supplier {
+      process.emissions.clear()
+    }
+  }
+
+  name = source.substances[substance].name
+  rest = samples.plain_totals(
+    Model.new(source.units, source.substances, processes),
+    name,
+    amount => amount,
+  )
+  gross = samples.plain_totals(source, name, amount => amount.abs())
+  var others = 0.0, all = 0.0
+  for direct in 0..processes.size {
+    if not processes[direct].is_confidential { continue }
+    for at, made in plain_demand(source, customer, direct) {
+      for input in processes[at].inputs {
+        product = processes[input.target]
+        if product.is_confidential { continue }
+        used =
+          made * input.amount * source.units[input.unit].scale / source.units[product.unit].scale
+        others += used * rest[input.target]
+        all += used * gross[input.target]
+      }
+    }
+  }
+
+  others.abs() <= 1e-12 * all
+}
+
+// The warnings for emissions from just one supplier that blending mustn't take away.
+fn plainly_kept(source: Model, unblended: [Warning]) -> List<Warning> {
+  unblended.filter(warning => {
+    warning.figure is :emission(substance)
+      and warning.cause is :only_from(supplier)
+      and only_returns(source, warning.customer, substance, supplier)
+  })
+}
+
 // Two reduced models may number their substances differently.
 fn emissions_by_name(reduced: Model, at: Size) -> List<(Text, F64)> {
   reduced.processes[at].emissions.map(line => (reduced.substances[line.target].name, line.amount))
@@ -650,7 +693,8 @@ fn input_amounts(reduced: Model, at: Size) -> List<(Size, F64)> {
 }
 
 test "blending changes the exposed processes as a plain reading does, and no others" (seed: u64) {
-  sample = each(samples.random_model(seed), samples.model_with_shared_suppliers(seed))
+  shared = samples.model_with_shared_suppliers(seed)
+  sample = each(samples.random_model(seed), samples.random_model(seed, 20), shared)
   source = each(sample, samples.with_companies(sample, seed))
   limit = Protection { max_share: each(100.0, random_limit(seed)) }
   protection = Protection { ..limit, blend: true }
@@ -661,7 +705,19 @@ test "blending changes the exposed processes as a plain reading does, and no oth
   exposed = Set.of(unblended.warnings.map(warning => warning.customer))
   folded = fold(source, protection)
   expect folded.blended_count == exposed.size
-  expect folded.warnings == everywhere.warnings.filter(warning => exposed.has(warning.customer))
+  kept = plainly_kept(source, unblended.warnings)
+  afresh = everywhere.warnings.filter(warning => {
+    exposed.has(warning.customer)
+      and not kept.any(
+        other => other.customer == warning.customer and other.figure == warning.figure
+      )
+  })
+
+  // Only emissions are left to warn about, and they're in order.
+  expect folded.warnings == (kept + afresh).sorted_by(warning => {
+    :emission(substance) = warning.figure else panic("inputs are blended away")
+    (warning.customer, substance)
+  })
 
   for at, process in folded.reduced.processes {
     is_exposed = exposed.any(customer => source.processes[customer].id == process.id)
@@ -673,6 +729,74 @@ test "blending changes the exposed processes as a plain reading does, and no oth
     expect found.map(line => line.0) == wanted.map(line => line.0)
     expect is_exposed or found == wanted
   }
+}
+
+test "however it's blended, a substance that only one supplier emits is warned about" (seed: u64) {
+  sample = each(samples.random_model(seed, 30), samples.model_with_shared_suppliers(seed))
+  grouped = each(sample, samples.with_companies(sample, seed))
+  first = grouped.processes.find_where(process => process.is_confidential) else return
+  var processes = copy grouped.processes
+  for at, edit process in processes {
+    process.emissions.retain(line => line.target != 0)
+    if process.is_confidential and plain_supplier(grouped, at) == first {
+      process.emissions.push(Exchange { target: 0, amount: 3.0, unit: grouped.substances[0].unit })
+    }
+  }
+
+  source = Model.new(grouped.units, grouped.substances, processes)
+  warnings = fold(source, Protection { max_share: each(100.0, 60.0), blend: true }).warnings
+  for customer, process in source.processes {
+    needs_it = upstream(source, customer, none).any(at => plain_supplier(source, at) == first)
+    if needs_it and not process.is_confidential {
+      expect warnings.has(Warning { customer, figure: :emission(0), cause: :only_from(first) })
+    }
+  }
+}
+
+// The customer buys from a, which is process 1 and emits 3 kg, and from b, which has these lines.
+fn blended_causes(b: Str, others: Str, customer: Str = "") -> List<Exposure> {
+  text = """
+    process customer kg Customer
+    {buys_both}{customer}
+    confidential process a kg A
+    company Acme
+    emits 3 kg CO2
+    confidential process b kg B
+    {b}
+    {others}
+    """
+  fold(listing.parse(header + text), blending).warnings
+    .filter(warning => warning.customer == 0)
+    .map(warning => warning.cause)
+}
+
+const comes_back = "uses 0.001 kg customer\n"
+
+test "an emission may come back by another product or plant, or beside shares that cancel out" {
+  (b, others) = each(
+    ("uses 1 kg x", "process x kg X\nuses 1 kg y\nprocess y kg Y\nuses 2 kg a"),
+    (
+      "uses 1 kg x",
+      "process x kg X\nuses 1 kg y\nconfidential process y kg Y\ncompany Acme\n" + emits,
+    ),
+    (comes_back + "uses 1000 kg x", "process x kg X\n" + co2(0.1) + co2(0.2) + co2(-0.3)),
+    (
+      comes_back + "uses 1 kg x",
+      "process x kg X\nuses 3 kg y\n" + co2(0.3) + "process y kg Y\n" + co2(-0.1),
+    ),
+    (comes_back + co2(0.3) + "uses 3 kg x", "confidential process x kg X\n" + co2(-0.1)),
+  )
+  expect blended_causes(b, others) == [:only_from(1)]
+}
+
+test "a small second share that blending adds is left to --max-share" {
+  tiny = co2(1e-9)
+  expect blended_causes(comes_back, "", customer: tiny).is_empty()
+  expect blended_causes(comes_back + "uses 1 kg x", "process x kg X\n" + tiny).is_empty()
+  expect blended_causes(
+    comes_back + "uses 1 kg x",
+    "process x kg X\nuses 1 kg y\nconfidential process y kg Y\n" + tiny,
+  ).is_empty()
 }
 
 test "blending keeps the totals in large loops" (seed: u64) {
