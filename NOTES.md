@@ -2,6 +2,7 @@
 
 ## Open questions about the spec
 - Is a damaged model, or one of a later version, an output that `fold` "can't read to find out"? For now it is: a file that begins with `SFPM` and can't be decoded may be a full model, so `fold` leaves it alone and exits with 2, even if it was only a shared one.
+- Should `--blend` also keep the warning that an emission comes *through* just one supplier, if only that supplier's footprint comes back? The ticket keeps "from just one", and leaves any other second share to `--max-share`, so for now it doesn't. A smelter whose mine also emits a little SF6 then passes `--blend --strict`, unless `--max-share` is given.
 
 ## Rules that must always hold
 1. Every product that remains keeps each of its totals, within the stated tolerance.
@@ -25,7 +26,7 @@
 - If all of a figure passes through several suppliers, the warning names the one that's in front of the others, or else the first in the model.
 - With `--max-share`, a figure also gets a warning if one supplier's part is more than that share of all the parts, signs ignored, either by whose recipe lists it or by whom the customer bought from. A part has to pass the limit by over 1e-12 of that sum, so that rounding can't turn a tie, such as 0.1 + 0.2 against 0.3, into a warning.
 - Below 100, `--max-share` refuses a fold as too large if the inputs behind one unit of a directly bought product overflow, however little of it is bought.
-- `--blend` replaces the public products that an exposed process's suppliers consume with their totals in the original model. Those count as listed by the supplier that consumed them, and the process is judged again.
+- `--blend` replaces the public products that an exposed process's suppliers consume with their totals in the original model. Those count as listed by the supplier that consumed them, and the process is judged again. A warning that blending keeps replaces any other for that figure.
 - `--strict` prints the warnings and refuses the fold if there are any. A fold that's refused for another reason gives that reason, and no warnings.
 - `fold` looks at its output before it reads its input, and again as it saves. A full model that's saved there in between is kept too, unless it lands in the instant before the rename, or replaces a file of a megabyte or more that's no model, which `fold` doesn't read to the end.
 - Only strings are searched for names, since a very short identifier may appear in a number's bytes by chance. The command never rewords a public name by itself.

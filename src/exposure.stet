@@ -8,7 +8,7 @@ import ./recipes { Term }
 pub data Contribution { target: Size, amount: F64, gross: F64, supplier: Size, gateways: [Size] }
 
 // Less than this share of the amounts that were added may be just rounding error, and hides nobody.
-const max_residue = 1e-12
+pub const max_residue = 1e-12
 
 pub type Percent = F64 where 50.0 <= it <= 100.0, "must be from 50 to 100"
 

@@ -1,6 +1,7 @@
 // Eliminates the confidential processes. For each customer that remains, it works out how much of
 // each confidential product is needed, directly or through other confidential processes, and adds
 // that much of their recipes to the customer's own.
+import ./background { Background }
 import ./exposure { Contribution, Exposure, Percent }
 import ./ledgers { Ledger, Need }
 import ./model { Model, Title, keeps_public_processes }
@@ -18,6 +19,12 @@ pub data Folded { reduced: Model, warnings: List<Warning>, blended_count: Size }
 pub data Warning { customer: Size, figure: Figure, cause: Exposure }
 
 pub type Figure = input(Size) | emission(Size)
+
+fn Figure.target(self) -> Size {
+  match self {
+    :input(target) | :emission(target) => target
+  }
+}
 
 pub fn fold(
   source: Model,
@@ -65,14 +72,14 @@ pub fn fold(
     ),
   }
 
-  blended: Ledgers? = if protection.blend {
-    Ledgers { inputs: ledgers.empty(source), emissions: ledgers.blended(source, all_recipes) }
+  supplier_of = suppliers.of(source)
+  var blender: Blender? = if protection.blend {
+    Blender.new(source, all_recipes, supplier_of)
   } else {
     none
   }
 
   var blended_count: Size = 0
-  supplier_of = suppliers.of(source)
   for customer, process in source.processes {
     invariant survivors.map(survivor => Int(survivor.position))
       == range_list(0, customer).filter(at => not source.processes[at].is_confidential)
@@ -92,8 +99,9 @@ pub fn fold(
     buyer = Customer { position: customer, own, purchases, needs }
 
     var outcome = plain.fold_into(buyer, source, supplier_of, max_share)
-    if blended is some(instead) and not outcome.warnings.is_empty() {
-      outcome = instead.fold_into(buyer, source, supplier_of, max_share)
+    if edit blender is some(instead) and not outcome.warnings.is_empty() {
+      afresh = instead.ledgers.fold_into(buyer, source, supplier_of, max_share)
+      outcome = instead.with_kept_warnings(afresh, unblended: outcome)
       blended_count += 1
     }
 
@@ -110,7 +118,8 @@ data Customer { position: Size, own: read Recipe, purchases: [Term], needs: [Nee
 
 data Ledgers { inputs: Ledger, emissions: Ledger }
 
-data Outcome { recipe: Recipe, warnings: List<Warning> }
+// `consumed` has the public products that the customer's suppliers add to its inputs.
+data Outcome { recipe: Recipe, consumed: List<Term>, warnings: List<Warning> }
 
 // The recipe and the warnings come from the same contributions, so what's judged is what's written.
 fn Ledgers.fold_into(
@@ -122,9 +131,10 @@ fn Ledgers.fold_into(
 ) -> Outcome {
   inputs = @inputs.contributions(customer.needs)
   emissions = @emissions.contributions(customer.needs)
+  consumed = terms_of(inputs)
   recipe = Recipe {
-    inputs: added(public_inputs(source, customer.own), inputs),
-    emissions: added(customer.own.emissions, emissions),
+    inputs: recipes.merged(public_inputs(source, customer.own) + consumed),
+    emissions: recipes.merged(customer.own.emissions + terms_of(emissions)),
   }
 
   if not is_finite(recipe) {
@@ -142,7 +152,32 @@ fn Ledgers.fold_into(
     warnings.push(Warning { customer: customer.position, figure: :emission(target), cause })
   }
 
-  Outcome { recipe, warnings }
+  Outcome { recipe, consumed, warnings }
+}
+
+data Blender { ledgers: Ledgers, background: Background }
+
+fn Blender.new(source: Model, all_recipes: [Recipe], supplier_of: [Size]) -> Blender {
+  background = Background.new(source, all_recipes, supplier_of)
+  emissions = ledgers.blended(source, all_recipes, background.footprints)
+  Blender { ledgers: Ledgers { inputs: ledgers.empty(source), emissions }, background }
+}
+
+// Blending counts a product's totals as those of the supplier that consumed it. That hides nobody
+// if they're only the lone supplier's own emission coming back, so then its warning stays.
+fn Blender.with_kept_warnings(edit self, take blended: Outcome, unblended: Outcome) -> Outcome {
+  var warnings = Map.of(blended.warnings, warning => (warning.figure, warning))
+  for warning in unblended.warnings {
+    if warning.figure is :emission(substance)
+        and warning.cause is :only_from(supplier)
+        and warnings.get(warning.figure) != warning
+        and @background.is_all_from(unblended.consumed, substance, supplier) {
+      warnings[warning.figure] = warning
+    }
+  }
+
+  blended.warnings = warnings.values().sorted_by(warning => warning.figure.target())
+  blended
 }
 
 // The confidential products that public processes buy.
@@ -156,8 +191,8 @@ fn bought_directly(source: Model, all_recipes: [Recipe]) -> Set<Size> {
   bought
 }
 
-fn added(own: [Term], parts: [Contribution]) -> List<Term> {
-  recipes.merged(own + parts.map(part => Term { target: part.target, amount: part.amount }))
+fn terms_of(parts: [Contribution]) -> List<Term> {
+  parts.map(part => Term { target: part.target, amount: part.amount })
 }
 
 fn is_finite(recipe: Recipe) -> Bool {

@@ -714,10 +714,8 @@ test "blending changes the exposed processes as a plain reading does, and no oth
   })
 
   // Only emissions are left to warn about, and they're in order.
-  expect folded.warnings == (kept + afresh).sorted_by(warning => {
-    :emission(substance) = warning.figure else panic("inputs are blended away")
-    (warning.customer, substance)
-  })
+  expect folded.warnings
+    == (kept + afresh).sorted_by(warning => (warning.customer, warning.figure.target()))
 
   for at, process in folded.reduced.processes {
     is_exposed = exposed.any(customer => source.processes[customer].id == process.id)

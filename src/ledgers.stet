@@ -67,19 +67,7 @@ pub fn of_emissions(source: Model, all_recipes: [Recipe], footprints: [Footprint
 }
 
 // The emissions, with the totals of the public products that a process consumes counted as its own.
-// They're the source's totals, so they already have every loop in them, even one through a
-// customer.
-pub fn blended(source: Model, all_recipes: [Recipe]) -> Ledger {
-  // A product's own lines may cancel out too, and what rounding leaves of them is no second
-  // supplier.
-  cancelled = List.filled_by(all_recipes.size, at => {
-    emission_entries(source, all_recipes, at)
-      .filter(entry => entry.gross > entry.amount.abs())
-      .map(entry => Term { target: entry.target, amount: entry.gross - entry.amount.abs() })
-  })
-
-  var chain = totals.to_customers(source, all_recipes)
-  footprints = totals.along(source, edit chain, all_recipes, cancelled)
+pub fn blended(source: Model, all_recipes: [Recipe], footprints: [Footprint]) -> Ledger {
   Ledger.new(source, at => {
     var sums = Map.of(emission_entries(source, all_recipes, at), entry => (entry.target, entry))
     for input in recipes.public_inputs(source, all_recipes[at]) {

@@ -97,7 +97,7 @@ fn by_target<T>(count: Size, processes: [T], terms_of: fn(T) -> [Term]) -> List<
 }
 
 // What one substance's emitters add to each product, and then what its credits take away.
-fn signed_shares(edit chain: Network, emitters: [Term]) -> List<Term> {
+pub fn signed_shares(edit chain: Network, emitters: [Term]) -> List<Term> {
   var shares = List<Term>()
 
   // A network only spreads positive amounts, so the credits go through it separately. A NaN from

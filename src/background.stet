@@ -1,0 +1,119 @@
+// The totals that blending puts in place of public products, and whose emissions are in them. They
+// are the source's totals, so they have every loop in them, even one through a customer.
+import ./exposure { max_residue }
+import ./model { Model }
+import ./network { Network }
+import ./recipes { Recipe, Term }
+import ./totals { Footprint }
+
+pub type Background {
+  pub readonly footprints: List<Footprint>,
+  chain: Network,
+  is_consumed: List<Bool>,        // Whether it's a public product that a supplier consumes.
+  emitters: List<List<Emitter>>,  // For each substance, in order of supplier.
+  traced: Map<Group, Map<Size, Sum>> = Map(),
+}
+
+// `lines` has each of the supplier's processes that lists the substance.
+data Emitter { supplier: Size, lines: List<Term> }
+
+// A range of one substance's emitters.
+data Group { substance: Size, start: Size, end: Size }
+
+data Sum { net: F64 = 0.0, gross: F64 = 0.0 }
+
+pub fn Background.new(source: Model, all_recipes: [Recipe], supplier_of: [Size]) -> Background {
+  var is_consumed = List.filled(all_recipes.size, false)
+  var lines = List.filled_by(source.substances.size, _ => List<Term>())
+  for at, recipe in all_recipes {
+    if not source.processes[at].is_confidential { continue }
+    for input in recipes.public_inputs(source, recipe) { is_consumed[input.target] = true }
+    for emission in recipe.emissions {
+      lines[emission.target].push(Term { ..emission, target: at })
+    }
+  }
+
+  emitters = lines.map(listed => {
+    listed
+      .sorted_by(line => supplier_of[line.target])
+      .chunks_by(line => supplier_of[line.target])
+      .map(own => Emitter { supplier: supplier_of[own[0].target], lines: copy own })
+  })
+
+  // A product's own lines may cancel out, and what rounding leaves of them is no second supplier.
+  cancelled = List.filled_by(all_recipes.size, at => {
+    recipes.cancelled_emissions(source, source.processes[at], all_recipes[at])
+  })
+
+  var chain = totals.to_customers(source, all_recipes)
+  footprints = totals.along(source, edit chain, all_recipes, cancelled)
+  Background { footprints, chain, is_consumed, emitters }
+}
+
+// Whether all of a substance that these public products come with is, on balance, one supplier's
+// emission. That supplier has to list the substance, and some supplier has to consume each product.
+pub fn Background.is_all_from(
+  edit self,
+  products: [Term],
+  substance: Size,
+  supplier: Size,
+) -> Bool {
+  added = weighed(products, product => total_of(@footprints[product], substance))
+  residue = added.gross * max_residue
+
+  // Tracing each supplier would take a solve of the whole model for each. But a group that emits
+  // too little rules out all its members, so this starts with everyone, and halves the group.
+  var group = Group { substance, start: 0, end: @emitters[substance].size }
+  loop {
+    share = @share_of(group, products)
+    if group.end - group.start == 1 { return (added.net - share.net).abs() <= residue }
+    if added.net.abs() > share.gross + residue { return false }
+
+    middle = (group.start + group.end) / 2
+    if supplier < @emitters[substance][middle].supplier {
+      group.end = middle
+    } else {
+      group.start = middle
+    }
+  }
+}
+
+// How much of what the products come with is a group's emission.
+fn Background.share_of(edit self, group: Group, products: [Term]) -> Sum {
+  if not @traced.has(group) {
+    lines =
+      @emitters[group.substance][group.start..group.end].flat_map(emitter => copy emitter.lines)
+    var sums = Map<Size, Sum>()
+    for share in totals.signed_shares(edit @chain, lines) {
+      if not @is_consumed[share.target] { continue }
+      edit sum = sums.get_or_insert(share.target, Sum {})
+      sum.net += share.amount
+      sum.gross += share.amount.abs()
+    }
+
+    @traced[group] = sums
+  }
+
+  sums = @traced[group]
+  weighed(products, product => sums.get(product) else Sum {})
+}
+
+fn total_of(footprint: Footprint, substance: Size) -> Sum {
+  at = footprint.partition_point(total => total.substance < substance)
+  if footprint.get(at) is some(total) and total.substance == substance {
+    Sum { net: total.net, gross: total.gross }
+  } else {
+    Sum {}
+  }
+}
+
+fn weighed(products: [Term], per_unit: fn(Size) -> Sum) -> Sum {
+  var sum = Sum {}
+  for product in products {
+    unit = per_unit(product.target)
+    sum.net += product.amount * unit.net
+    sum.gross += product.amount * unit.gross
+  }
+
+  sum
+}
