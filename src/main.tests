@@ -326,6 +326,41 @@ test "a supplier's emission that comes back through the customer is no second su
   )
 }
 
+test "a reseller's credit doesn't hide a lone supplier behind it" with scenarios {
+  text = """
+    unit kg mass 1
+    substance CO2 kg
+    process chair kg Chair
+      uses 1 kg s1
+      uses 1 kg s2
+    confidential process s1 kg Haulier
+      emits 1 kg CO2
+    confidential process s2 kg Reseller
+      uses 1 kg s3
+      emits -1 kg CO2
+    confidential process s3 kg Mill
+      uses 1 kg s4
+      emits 2 kg CO2
+    confidential process s4 kg Mine
+      emits 3 kg CO2
+    """
+  warning =
+    "chair: the folded emission of CO2 comes through just one confidential supplier, Mill (s3)"
+  expect_exposed(text, each("", "--blend"), warning)
+
+  stdout = """
+    Chair (chair), per kg
+                before  after  difference
+      CO2 (kg)       5      5           0
+    Removed 4 processes and kept 1, with 1 warning.
+    The largest relative difference is 0, and the tolerance is 1e-9.
+
+    """
+  with_model(text, () => {
+    expect run_command("fold in out") == CommandResult { stdout, stderr: "warning: {warning}\n" }
+  })
+}
+
 test "blending never gets a sound model refused" (seed: u64) with scenarios {
   source = each(samples.random_model(seed), samples.model_with_loop(seed, 70, 0.985))
   with_model(listing.render(source), () => {
