@@ -1,3 +1,4 @@
+import random
 import ./listing
 import ./loops
 import ./model { Exchange, Process }
@@ -354,6 +355,13 @@ fn upstream(source: Model, customer: Size, gone: Size?) -> Set<Size> {
   reached
 }
 
+// For each supplier, the processes that the customer would no longer need if it closed down.
+fn plain_branches(source: Model, customer: Size) -> Map<Size, Set<Size>> {
+  needed = upstream(source, customer, none)
+  all = Set.of(needed.map(process => plain_supplier(source, process))).keys().sorted()
+  Map.of(all, gone => (gone, needed.difference(upstream(source, customer, gone))))
+}
+
 // For each confidential process that the customer needs, the suppliers without which it wouldn't be
 // needed. That leaves out a supplier that wouldn't be needed at all without some other one.
 fn plain_gateways(source: Model, customer: Size) -> Map<Size, List<Size>> {
@@ -401,7 +409,12 @@ fn lines_for(source: Model, process: Size, figure: Figure) -> List<F64> {
 data Origin { process: Size, supplier: Size, net: F64, gross: F64, gateways: List<Size> }
 
 // `shares` has what each of the customer's purchases adds to the figure.
-fn plain_cause(origins: [Origin], shares: [Term], residue_share: F64) -> Exposure? {
+fn plain_cause(
+  origins: [Origin],
+  shares: [Term],
+  branches: Map<Size, Set<Size>>,
+  residue_share: F64,
+) -> Exposure? {
   if Set.of(origins.map(origin => origin.supplier)).keys() is [only] { return :only_from(only) }
   gateways = Set.of(origins.flat_map(origin => copy origin.gateways)).keys().sorted()
   for supplier in gateways {
@@ -424,7 +437,14 @@ fn plain_cause(origins: [Origin], shares: [Term], residue_share: F64) -> Exposur
     if others.abs() <= residue { return :only_through(share.target) }
   }
 
-  none
+  if origins.sum(origin => origin.net).abs() <= residue { return none }
+  alone = branches.keys().filter(supplier => {
+    others =
+      origins.sum(other => if branches[supplier].has(other.process) { 0.0 } else { other.net })
+    others.abs() <= residue
+  })
+
+  :only_through(try alone.min_by(supplier => branches[supplier].size))
 }
 
 // The rule for --max-share, as README.md gives it, with the allowance for rounding in NOTES.md.
@@ -451,7 +471,7 @@ fn expect_plain_warnings(source: Model, protection: Protection = Protection {}) 
 
   var expected = List<Warning>()
   for customer in public {
-    gateways = plain_gateways(source, customer)
+    (gateways, branches) = (plain_gateways(source, customer), plain_branches(source, customer))
     purchases = positions
       .filter(at => not public.has(at) and not lines_for(source, customer, :input(at)).is_empty())
       .map(direct => (direct, plain_demand(source, customer, direct)))
@@ -486,8 +506,13 @@ fn expect_plain_warnings(source: Model, protection: Protection = Protection {}) 
       // Right at the limit of 1e-12, rounding decides which side a share falls on.
       found =
         warnings.first_where(each => each.customer == customer and each.figure == figure)?.cause
-      just_below = plain_cause(origins, shares, 0.99e-12)
-      sole = if found == just_below { just_below } else { plain_cause(origins, shares, 1.01e-12) }
+      just_below = plain_cause(origins, shares, branches, 0.99e-12)
+      sole = if found == just_below {
+        just_below
+      } else {
+        plain_cause(origins, shares, branches, 1.01e-12)
+      }
+
       if (sole else plain_mostly(origins, shares, protection.max_share)) is some(cause) {
         expected.push(Warning { customer, figure, cause })
       }
@@ -537,6 +562,57 @@ test "buying from a fully offset supplier too doesn't hide my only other one" (s
     expect fold(source).warnings
       .all(warning => warning.figure is :input(_) or warned.has(warning.figure))
   }
+}
+
+test "a supplier is exposed wherever it is, if all that doesn't pass through it cancels out" (
+  seed: u64,
+) {
+  sample = each(samples.model_with_shared_suppliers(seed), samples.model_with_long_chains(seed))
+  source = each(sample, samples.with_companies(sample, seed))
+  positions = List.filled_by(source.processes.size, at => at)
+  direct = confidential_inputs(source, recipes.of(source)[0])
+    .map(purchase => plain_demand(source, 0, purchase.target))
+  demand = positions.map(at => direct.sum(needs => needs[at]))
+  emitted = positions.map(at => demand[at] * lines_for(source, at, :emission(0)).sum())
+
+  var rng = random.new(seed)
+  branch = rng.choice(plain_branches(source, 0).values()) else return
+  outside = upstream(source, 0, none).difference(branch).keys()
+  credited = rng.choice(outside) else return
+  unit = source.substances[0].unit
+  amount = -outside.sum(at => emitted[at]) / demand[credited] / source.units[unit].scale
+  var processes = copy source.processes
+  processes[credited].emissions.push(Exchange { target: 0, amount, unit })
+  offset = Model.new(source.units, source.substances, processes)
+
+  if branch.keys().sum(at => emitted[at]) != 0.0 {
+    expect warned_figures(offset, Protection {}).has((0, :emission(0)))
+    expect_plain_warnings(offset)
+  }
+}
+
+test "of the suppliers behind a credit, the one that makes the figure is named" {
+  // a's emission and b's credit cancel out, and c and d only resell what e makes.
+  e = emits + "uses 1 kg mine\nconfidential process mine kg Mine\n" + emits
+  expect causes(
+    buys_both,
+    emits,
+    co2(-1.0) + "uses 1 kg c",
+    "uses 1 kg d" + plants("uses 1 kg e", e),
+  ) == [:only_through(5)]
+  expect causes(
+    buys_both,
+    emits,
+    co2(-0.9) + "uses 1 kg c",
+    "uses 1 kg d" + plants("uses 1 kg e", e),
+  ).is_empty()
+}
+
+test "a company behind a credit is exposed if each route passes through one of its processes" {
+  (maker, reseller) =
+    ("company Acme\nuses 1 kg c\n" + emits, co2(-1.0) + "uses 1 kg d\nuses 1 kg e\n")
+  expect causes(buys_both, emits, reseller, emits + plants(maker, maker)) == [:only_through(4)]
+  expect causes(buys_both, emits, reseller + "uses 1 kg c", emits + plants(maker, maker)).is_empty()
 }
 
 // A loop this large is solved by following its links, unless it's slow to settle.

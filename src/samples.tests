@@ -123,6 +123,25 @@ pub fn model_with_shared_suppliers(seed: u64) -> Model {
   Model.new(units, substances, processes) catch e { panic("{e}") }
 }
 
+// Returns a model whose first process is its only public one. Each of the others is bought by one
+// or two of the few before it, so most are far behind other suppliers.
+pub fn model_with_long_chains(seed: u64) -> Model {
+  var rng = random.new(seed)
+  substances = random_substances(edit rng)
+  count = rng.between(5, 20)
+  var processes = List.filled_by(count, at => random_process(edit rng, at, at > 0))
+  for at in 1..count {
+    for _ in 0..if rng.chance(0.25) { 2 } else { 1 } {
+      (customer, share) = (rng.between(max(at - 3, 0), at - 1), 0.5 + rng.float())
+      add_input(edit rng, edit processes, customer, at, share)
+    }
+
+    if rng.chance(0.7) { processes[at].emissions.push(random_emission(edit rng, substances, 0)) }
+  }
+
+  Model.new(units, substances, processes) catch e { panic("{e}") }
+}
+
 // Gives the only public process, which is the first, one more confidential supplier. That one buys
 // from the others, and has credits for all that they emit on its behalf.
 pub fn with_offset_supplier(source: Model, seed: u64) -> Model {
