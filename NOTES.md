@@ -23,7 +23,7 @@
 - A process may not consume a negative amount. A credit is written as a negative emission.
 - A supplier is all the confidential processes that have exactly the same company, or one that has none. A public process is never part of a supplier, whoever runs it.
 - A figure gets a warning if only one supplier's recipes list it, and also if all of it reaches the customer through one supplier, direct or not, whose footprint it then gives away. Each route may pass through a different process of that supplier.
-- If all of a figure passes through several suppliers, the warning names the one that's in front of the others, or else the first in the model.
+- If all of a figure passes through several suppliers, the warning names the one that's in front of the others, or else the first in the model. But if it only shows once a credit in front of them has cancelled the other suppliers, the warning names the one furthest back, and not those who resell its product.
 - With `--max-share`, a figure also gets a warning if one supplier's part is more than that share of all the parts, signs ignored, either by whose recipe lists it or by whom the customer bought from. A part has to pass the limit by over 1e-12 of that sum, so that rounding can't turn a tie, such as 0.1 + 0.2 against 0.3, into a warning.
 - Below 100, `--max-share` refuses a fold as too large if the inputs behind one unit of a directly bought product overflow, however little of it is bought.
 - `--blend` replaces the public products that an exposed process's suppliers consume with their totals in the original model. Those count as listed by the supplier that consumed them, and the process is judged again. A warning that blending keeps replaces any other for that figure.

@@ -2,10 +2,18 @@
 part exposure_proofs
 
 import ./recipes { Term }
+import ./suppliers { Branches }
 
 // What one confidential process's recipe adds to one of a customer's figures. `gross` is the same
 // with that recipe's credits counted as emissions. suppliers.stet explains the last two fields.
-pub data Contribution { target: Size, amount: F64, gross: F64, supplier: Size, gateways: [Size] }
+pub data Contribution {
+  target: Size,
+  amount: F64,
+  gross: F64,
+  process: Size,
+  supplier: Size,
+  gateways: [Size],
+}
 
 // Less than this share of the amounts that were added may be just rounding error, and hides nobody.
 pub const max_residue = 1e-12
@@ -50,10 +58,15 @@ pub fn of(parts: [Contribution]) -> Exposure? {
 
 // Judges a figure that several suppliers add to by how much each adds. `purchases` divides the same
 // figure among the direct suppliers, or is empty.
-fn by_amounts(parts: [Contribution], purchases: [Term], max_share: Percent) -> Exposure? {
+fn by_amounts(
+  parts: [Contribution],
+  purchases: [Term],
+  branches: Branches?,
+  max_share: Percent,
+) -> Exposure? {
   by_supplier = summed(parts.map(part => Term { target: part.supplier, amount: part.amount }))
     .filter(share => share.amount != 0.0)
-  if despite_others(parts, by_supplier, purchases) is some(exposure) { return exposure }
+  if despite_others(parts, by_supplier, purchases, branches) is some(exposure) { return exposure }
   if main_source(by_supplier, max_share) is some(supplier) { return :mostly_from(supplier) }
 
   :mostly_through(try main_source(purchases, max_share))
@@ -69,7 +82,12 @@ fn main_source(shares: [Term], max_share: Percent) -> Size? {
 
 // Finds a supplier that stands alone because what the others add cancels out, or is lost in the
 // rounding.
-fn despite_others(parts: [Contribution], by_supplier: [Term], purchases: [Term]) -> Exposure? {
+fn despite_others(
+  parts: [Contribution],
+  by_supplier: [Term],
+  purchases: [Term],
+  branches: Branches?,
+) -> Exposure? {
   residue = parts.sum(part => part.gross * max_residue)
   if sole_source(by_supplier, total_of(by_supplier), residue) is some(supplier) {
     return :only_from(supplier)
@@ -86,7 +104,14 @@ fn despite_others(parts: [Contribution], by_supplier: [Term], purchases: [Term])
   total = total_of(if is_overlapping { by_supplier } else { by_gateway })
   if sole_source(by_gateway, total, residue) is some(supplier) { return :only_through(supplier) }
 
-  :only_through(try sole_source(purchases, total_of(purchases), residue))
+  if sole_source(purchases, total_of(purchases), residue) is some(supplier) {
+    return :only_through(supplier)
+  }
+
+  // Only a credit can leave a supplier alone that's behind one who isn't.
+  if parts.all(part => part.amount > 0.0) { return none }
+  by_process = parts.map(part => Term { target: part.process, amount: part.amount })
+  :only_through(try (try branches).sole(by_process, residue))
 }
 
 // Adds up each supplier's shares. It keeps their order, which decides who is named in a tie.
@@ -120,9 +145,11 @@ pub spec fn stands_alone(part: Contribution, all: [Contribution]) -> Bool {
 
 // Takes the contributions to one of a customer's lists, and returns the exposed figures' targets.
 // For the figures that it has, `purchases` says what each direct supplier's footprint adds.
+// `branches` may be none if no contribution is a credit.
 pub fn exposed_figures(
   contributions: [Contribution],
   purchases: Map<Size, List<Term>>,
+  branches: Branches?,
   max_share: Percent,
 ) -> List<(Size, Exposure)> {
   // No figure is missed whose contributions all come from one supplier, or all through one.
@@ -169,7 +196,7 @@ pub fn exposed_figures(
     }
 
     target = figure[0].target
-    if (of(figure) else by_amounts(figure, purchases.get(target) else [], max_share))
+    if (of(figure) else by_amounts(figure, purchases.get(target) else [], branches, max_share))
         is some(exposure) {
       exposed.push((target, exposure))
     }

@@ -8,7 +8,7 @@ import ./model { Model, Title, keeps_public_processes }
 import ./network { Network }
 import ./rebuild { Survivor }
 import ./recipes { Recipe, Term, confidential_inputs, public_inputs }
-import ./suppliers
+import ./suppliers { Branches, Routes }
 import ./totals { TooLarge }
 
 pub data Protection { max_share: Percent = 100.0, blend: Bool = false }
@@ -87,7 +87,8 @@ pub fn fold(
     if process.is_confidential { continue }
     own = all_recipes[customer]
     purchases = confidential_inputs(source, own)
-    gateways = suppliers.gateways(links, purchases, supplier_of)
+    routes = Routes.new(links, purchases)
+    gateways = routes.gateways(supplier_of)
 
     needs = chain.spread(purchases).map(demand => Need {
       process: demand.target,
@@ -96,7 +97,7 @@ pub fn fold(
       gateways: gateways.get(demand.target) else panic("demand only goes where the links lead"),
     })
 
-    buyer = Customer { position: customer, own, purchases, needs }
+    buyer = Customer { position: customer, own, purchases, needs, routes }
 
     var outcome = plain.fold_into(buyer, source, supplier_of, max_share)
     if edit blender is some(instead) and not outcome.warnings.is_empty() {
@@ -114,7 +115,13 @@ pub fn fold(
 }
 
 // A public process. `purchases` are the confidential products in its own recipe.
-data Customer { position: Size, own: read Recipe, purchases: [Term], needs: [Need] }
+data Customer {
+  position: Size,
+  own: read Recipe,
+  purchases: [Term],
+  needs: [Need],
+  routes: read Routes,
+}
 
 data Ledgers { inputs: Ledger, emissions: Ledger }
 
@@ -143,12 +150,14 @@ fn Ledgers.fold_into(
 
   var warnings = List<Warning>()
   input_shares = @inputs.shares(customer.purchases, supplier_of)
-  for (target, cause) in exposure.exposed_figures(inputs, input_shares, max_share) {
+  for (target, cause) in exposure.exposed_figures(inputs, input_shares, none, max_share) {
     warnings.push(Warning { customer: customer.position, figure: :input(target), cause })
   }
 
+  has_credit = emissions.any(part => part.amount < 0.0)
+  branches: Branches? = if has_credit { customer.routes.branches(supplier_of) } else { none }
   emission_shares = @emissions.shares(customer.purchases, supplier_of)
-  for (target, cause) in exposure.exposed_figures(emissions, emission_shares, max_share) {
+  for (target, cause) in exposure.exposed_figures(emissions, emission_shares, branches, max_share) {
     warnings.push(Warning { customer: customer.position, figure: :emission(target), cause })
   }
 

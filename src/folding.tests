@@ -587,7 +587,9 @@ test "a supplier is exposed wherever it is, if all that doesn't pass through it 
 
   if branch.keys().sum(at => emitted[at]) != 0.0 {
     expect warned_figures(offset, Protection {}).has((0, :emission(0)))
-    expect_plain_warnings(offset)
+
+    // If the credit only cancels its own process's lines, rounding decides who is named.
+    if outside.any(at => at != credited and emitted[at] != 0.0) { expect_plain_warnings(offset) }
   }
 }
 

@@ -107,6 +107,7 @@ pub fn Ledger.contributions(self, needs: [Need]) -> List<Contribution> {
         target: entry.target,
         amount: entry.amount * need.amount,
         gross: entry.gross * need.amount,
+        process: need.process,
         supplier: need.supplier,
         gateways: need.gateways,
       })

@@ -136,7 +136,9 @@ pub fn model_with_long_chains(seed: u64) -> Model {
       add_input(edit rng, edit processes, customer, at, share)
     }
 
-    if rng.chance(0.7) { processes[at].emissions.push(random_emission(edit rng, substances, 0)) }
+    if rng.chance(0.7) {
+      processes[at].emissions.push(random_emission(edit rng, substances, 0))
+    }
   }
 
   Model.new(units, substances, processes) catch e { panic("{e}") }

@@ -45,18 +45,61 @@ pub fn of(source: Model) -> List<Size> {
   suppliers
 }
 
-// Returns the gateways of each process that a customer's purchases reach along `links`, in order.
+// The processes that a customer's purchases reach along `links`. In `stops`, each is followed by
+// all those that can only be reached through it.
+pub type Routes { links: [List<Term>], purchases: [Term], stops: List<Stop> }
+
+// Those behind the process come before position `end`.
+data Stop { process: Size, end: Size }
+
+pub fn Routes.new(links: [List<Term>], purchases: [Term]) -> Routes {
+  // The graph has only what's reached, so that its cost doesn't depend on the rest of the model.
+  reached = graph.reachable(targets(purchases), process => targets(links[process])).keys()
+  var nodes = Map<Size, Size>()
+  for node, process in reached { nodes[process] = node }
+
+  customer = reached.size
+  routes = graph.Graph.filled_by(customer + 1, (edges, node) => {
+    outgoing = if node == customer { purchases } else { links[reached[node]][..] }
+    for link in outgoing { edges.add(nodes[link.target]) }
+  })
+
+  // In this tree, a node is below those that every route to it passes through.
+  tree = routes.dominators(customer).tree
+  order = tree.postorder([customer])[..reached.size]
+  var sizes = List.filled(reached.size, Size(1))
+  for node in order {
+    sizes[node] += tree.successors(node).sum(below => sizes[below])
+  }
+
+  var stops = List<Stop>()
+  for node in reverse order {
+    stops.push(Stop { process: reached[node], end: stops.size + sizes[node] })
+  }
+
+  Routes { links, purchases, stops }
+}
+
+// Returns the head of each process. That's the first process that every route to it passes through,
+// which is itself if they share no other.
+fn Routes.heads(self) -> Map<Size, Size> {
+  var found = Map<Size, Size>(), at = 0
+  while @stops.get(at) is some(head) {
+    for stop in @stops[at..head.end] { found[stop.process] = head.process }
+    at = head.end
+  }
+
+  found
+}
+
+// Returns the gateways of each process, in order.
 // They're the suppliers that every route to it passes through, its own included, except for any
 // that's wholly behind another. There's always one, and only companies can make it more.
 //
 // Merging a company's processes into one node won't do, since that would make up routes that enter
 // at one of them and leave from another.
-pub fn gateways(
-  links: [List<Term>],
-  purchases: [Term],
-  suppliers: [Size],
-) -> Map<Size, List<Size>> {
-  heads = heads_of(links, purchases)
+pub fn Routes.gateways(self, suppliers: [Size]) -> Map<Size, List<Size>> {
+  heads = @heads()
 
   // A supplier whose processes all have one head either runs that head, or is wholly behind it.
   var first_heads = Map<Size, Size>(), scattered = Set<Size>()
@@ -69,7 +112,7 @@ pub fn gateways(
     return Map.of_pairs(heads.map((process, head) => (process, [suppliers[head]])))
   }
 
-  var found = always_passed(links, purchases, process => {
+  var found = @always_passed(process => {
     supplier = suppliers[process]
     if heads[process] == process or scattered.has(supplier) { supplier } else { none }
   })
@@ -84,15 +127,70 @@ pub fn gateways(
   found
 }
 
-// For each process that's reached, the suppliers that `marked` gives on every route to it, in
-// order.
-fn always_passed(
-  links: [List<Term>],
-  purchases: [Term],
-  marked: fn(Size) -> Size?,
-) -> Map<Size, List<Size>> {
+// A supplier's branch is the processes that can only be reached through it, its own included. Every
+// supplier has one, however far behind others it is. They're kept as spans of the stops, since a
+// list of them for each supplier in a long chain would fill memory.
+pub type Branches { positions: Map<Size, Size>, spans: Map<Size, List<Span>> }
+
+data Span { start: Size, end: Size }
+
+pub fn Routes.branches(self, suppliers: [Size]) -> Branches {
+  var positions = Map<Size, Size>(), spans = Map<Size, List<Span>>()
+  for at, stop in @stops {
+    positions[stop.process] = at
+    add_span(edit spans.get_or_insert(suppliers[stop.process], []), at, stop)
+  }
+
+  // A company with several spans may stand before a process that none of its own does alone.
+  split = Set.of(spans.keys().filter(supplier => spans[supplier].size > 1))
+  if not split.is_empty() {
+    passed = @always_passed(process => if split.has(suppliers[process]) {
+      suppliers[process]
+    } else {
+      none
+    })
+
+    for supplier in split { spans[supplier].clear() }
+    for at, stop in @stops {
+      for supplier in passed[stop.process] { add_span(edit spans[supplier], at, stop) }
+    }
+  }
+
+  Branches { positions, spans }
+}
+
+fn add_span(edit spans: List<Span>, at: Size, stop: Stop) {
+  if at >= (spans.last()?.end else 0) { spans.push(Span { start: at, end: stop.end }) }
+}
+
+// Takes what each process adds to a figure, and returns a supplier outside whose branch they come
+// to no more than `residue`. Of several, it's the one with the smallest branch, so not a mere
+// reseller.
+pub fn Branches.sole(self, amounts: [Term], residue: F64) -> Size? {
+  var sums = List.filled(@positions.size + 1, 0.0)
+  for term in amounts { sums[@positions[term.target] + 1] += term.amount }
+  for at in 1..sums.size { sums[at] += sums[at - 1] }
+
+  // If the whole figure cancels out, any branch that adds nothing would pass.
+  total = sums[@positions.size]
+  if total.abs() <= residue { return none }
+
+  alone = @spans.filter_map((supplier, spans) => {
+    inside = spans.sum(span => sums[span.end] - sums[span.start])
+    if (total - inside).abs() <= residue {
+      some((spans.sum(span => span.end - span.start), supplier))
+    } else {
+      none
+    }
+  })
+
+  alone.min()?.1
+}
+
+// For each process, the suppliers that `marked` gives on every route to it, in order.
+fn Routes.always_passed(self, marked: fn(Size) -> Size?) -> Map<Size, List<Size>> {
   var found = Map<Size, List<Size>>(), arrivals = Deque<(Size, List<Size>)>()
-  for purchase in purchases { arrivals.push_back((purchase.target, [])) }
+  for purchase in @purchases { arrivals.push_back((purchase.target, [])) }
 
   // Each list starts as one route's, and shrinks as others arrive.
   while arrivals.pop_front() is some((process, before)) {
@@ -107,7 +205,7 @@ fn always_passed(
       if passed.size == known.size { continue }
     }
 
-    for link in links[process] { arrivals.push_back((link.target, passed)) }
+    for link in @links[process] { arrivals.push_back((link.target, passed)) }
     found[process] = passed
   }
 
@@ -119,34 +217,6 @@ fn keep_common(edit suppliers: List<Size>, others: [Size]) {
   suppliers.retain(
     supplier => others.get(others.partition_point(other => other < supplier)) == supplier
   )
-}
-
-// Returns the head of each process that's reached. That's the first process that every route to it
-// passes through, which is itself if they share no other.
-fn heads_of(links: [List<Term>], purchases: [Term]) -> Map<Size, Size> {
-  // The graph has only what's reached, so that its cost doesn't depend on the rest of the model.
-  reached = graph.reachable(targets(purchases), process => targets(links[process])).keys()
-  var nodes = Map<Size, Size>()
-  for node, process in reached { nodes[process] = node }
-
-  customer = reached.size
-  routes = graph.Graph.filled_by(customer + 1, (edges, node) => {
-    outgoing = if node == customer { purchases } else { links[reached[node]][..] }
-    for link in outgoing { edges.add(nodes[link.target]) }
-  })
-
-  // In this tree, a node is below those that every route to it passes through.
-  tree = routes.dominators(customer).tree
-  var found = Map<Size, Size>()
-  for head in tree.successors(customer) {
-    var pending: List<u32> = [head]
-    while pending.pop() is some(node) {
-      found[reached[node]] = reached[head]
-      pending.extend(tree.successors(node))
-    }
-  }
-
-  found
 }
 
 fn targets(terms: [Term]) -> List<Size> { terms.map(term => term.target) }
