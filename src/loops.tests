@@ -1,4 +1,4 @@
-import random
+import random { Rng }
 
 // Each member passes on all that it gets, except that the last passes `gain` to the first.
 fn ring(size: Size, gain: F64) -> List<List<Term>> {
@@ -92,12 +92,83 @@ test "both methods give totals that balance" (seed: u64) {
   entering = List.filled_by(size, _ => F64(rng.below(3)))
 
   for solver in [Loop.eliminated(Factors.new(links)), Loop.followed(Circuit.new(links))] {
-    totals = solved(solver, entering)
-    var received = copy entering
-    for member, outgoing in links {
-      for link in outgoing { received[link.target] += totals[member] * link.amount }
+    expect_balanced(links, solver, entering)
+  }
+}
+
+// A loop in which each member passes on half of what it gets, to eight others.
+fn large_loop(edit rng: Rng, size: Size) -> List<List<Term>> {
+  List.filled_by(size, member => List.filled_by(8, at => {
+    Term { target: if at == 0 { (member + 1) % size } else { rng.below(size) }, amount: 0.0625 }
+  }))
+}
+
+// Adds a few members that pass `gain` round among themselves, and half of the rest to the first
+// `large_size`. One of those feeds them, or many do.
+fn add_tight_loop(edit rng: Rng, edit links: List<List<Term>>, large_size: Size, gain: F64) {
+  (first, size, shortcuts) = (links.size, rng.between(2, 6), rng.below(4))
+  for member in 0..size {
+    var inner: List<Term> = [
+      Term { target: first + (member + 1) % size, amount: 0.1 + rng.float() },
+    ]
+    for _ in 0..shortcuts {
+      inner.push(Term { target: first + rng.below(size), amount: rng.float() })
     }
 
-    for member, total in totals { expect (total - received[member]).abs() <= 1e-14 * total }
+    sum = inner.sum(link => link.amount)
+    links.push(inner.map(link => Term { ..link, amount: gain * link.amount / sum }))
+    links[first + member].push(Term {
+      target: rng.below(large_size),
+      amount: 0.5 * max(1.0 - gain, 1e-9),
+    })
   }
+
+  for _ in 0..if rng.chance(0.5) { 1 } else { large_size } {
+    links[rng.below(large_size)].push(Term { target: first + rng.below(size), amount: 0.001 })
+  }
+}
+
+// The same loop with its members in other units, and perhaps with its links the other way, as they
+// are for the totals.
+fn restated(edit rng: Rng, links: [List<Term>]) -> List<List<Term>> {
+  scales = links.map(_ => 1000.0.powi(rng.below(3)))
+  is_reversed = rng.chance(0.5)
+  var changed = links.map(_ => List<Term>())
+  for member, outgoing in links {
+    for link in outgoing {
+      (from, target) = if is_reversed {
+        (link.target, Size(member))
+      } else {
+        (Size(member), link.target)
+      }
+
+      changed[from].push(Term { target, amount: link.amount * scales[target] / scales[from] })
+    }
+  }
+
+  changed
+}
+
+fn expect_balanced(links: [List<Term>], solver: Loop, entering: [F64]) {
+  totals = solved(solver, copy entering)
+  var received = copy entering
+  for member, outgoing in links {
+    for link in outgoing { received[link.target] += totals[member] * link.amount }
+  }
+
+  for member, total in totals { expect (total - received[member]).abs() <= 1e-14 * total }
+}
+
+// The large loop takes about 40 rounds by itself.
+test "tight loops inside a large one hardly slow it down" (seed: u64) {
+  var rng = random.new(seed), links = large_loop(edit rng, 300)
+  for _ in 0..rng.between(1, 5) {
+    gain = 1.0 - 0.1.pow(0.5 + 6.0 * rng.float())
+    add_tight_loop(edit rng, edit links, 300, gain)
+  }
+
+  links = restated(edit rng, links)
+  solver = Loop.new(links)
+  expect solver is :followed(circuit) and circuit.settles_within(80)
+  expect_balanced(links, solver, entering_at_first(links.size, 1.0))
 }
