@@ -37,12 +37,13 @@
 - An alphabet's own marks, such as Hindi vowel signs, are part of a word. A symbol that stands for letters, such as `Ⓐ` or `№`, counts as those letters, but `™` and `℠` only end a word, as `®` does.
 - The search's tables take up to a kilobyte for each byte of the confidential names, identifiers and companies, and the fold is refused if they'd pass 4 GB. That's several hundred thousand short names, or about 100,000 long ones in mixed alphabets.
 - The search is slow where a string nearly matches long names at hundreds of places. 5,000 public names like `ab ab ab …`, of 1,000 bytes each, take about 3 seconds against `abab…a`.
-- The options and companies cost more where every product reaches thousands of confidential processes. With 2,000 of them in one loop, they take about 2.5 to 3 times as long. If that loop is a single ring, with 700 companies scattered along it, a fold of one substance takes 5 seconds in place of 1.
+- The options and companies cost more where every product reaches thousands of confidential processes. With 2,000 of them in one loop, they take about 2.5 to 3 times as long. If that loop is a single ring, with 700 companies scattered along it, a fold of one substance takes 5 seconds in place of 1. Companies and credits together take half as long again.
+- `--blend` takes longer where many emissions come from just one supplier, and the suppliers are in one loop with the public products. With 20,000 processes that each emit 5 of 100 substances, tracing what comes back takes the fold from 12 seconds to 17, or to 21 if only the suppliers emit them.
 - A customer's own share of a figure doesn't count as a second supplier, and nor does an amount of zero. Nor do other suppliers whose shares together come to no more than 1e-12 of all that the suppliers add to the figure, with credits counted as emissions, as when they cancel out. With `--blend`, that counts each line of the public products that they consume, and the fold is refused as too large if that sum overflows.
 - In the reduced model, each amount is in the unit of its product or substance, repeats are added up, zeros are dropped and lists are in table order. That goes for untouched processes too, so that they look no different.
 - Units and substances that the reduced model doesn't use are dropped.
 - A loop that passed through a confidential process may leave a product consuming some of itself.
 - `pack` and `show` accept incompatible units and runaway loops, since they add nothing up. `fold` and `totals` refuse them anywhere in the model, even in a process that nobody buys from.
-- A loop that keeps no more than 1e-12 of what it makes counts as consuming all of it. A loop of more than 5,000 processes is also refused if it doesn't settle in 20,000 rounds, which happens when it gives back more than about 99.8% each round.
+- A loop that keeps no more than 1e-12 of what it makes counts as consuming all of it. A loop of more than 5,000 processes is also refused if it doesn't settle in 20,000 rounds, which happens when it gives back more than about 99.8% each round. Loops of up to 32 processes inside it are solved directly, and don't count toward that. If one of those consumes all that it makes, the error names one of its own processes.
 - For the tolerance, one process's lines for a substance are added up first, so only a net credit counts as an emission. For a total below 1e-200, the tolerance is relative to 1e-200.
 - An amount too small for a double, below about 5e-324 as written or once converted, counts as zero.

@@ -3,9 +3,10 @@
 //
 // Elimination copes with any loop, but its cost grows with the cube of the size. Following the
 // links round and round is much quicker for a large loop, unless it gives back nearly all that
-// enters it. So a large loop is tried that way first.
+// enters it. So a large loop is tried that way first, with elimination for any tight loops in it.
 import graph
 import ./recipes { Term }
+import ./tight_loops
 
 const max_small_size = 64
 const max_eliminated_size = 5000  // Its matrix takes 200 MB.
@@ -13,6 +14,12 @@ const max_eliminated_size = 5000  // Its matrix takes 200 MB.
 // How long to follow the links, if elimination is there to fall back on, and if it isn't.
 const quick_rounds = 500
 const patient_rounds = 20_000
+
+// How long to follow them before each search for tight loops. A longer look shows fainter ones.
+const search_rounds = [50, 100, 200]
+
+// A tight loop is only worth eliminating if it multiplies what enters some member by this much.
+const min_tight_gain = 1.2
 
 // A loop has to keep more than this share of what it makes. Any less may be just rounding error.
 const min_surplus = 1e-12
@@ -22,27 +29,39 @@ pub table Unsolvable | message: Str {
   unsettled          | "doesn't settle: it consumes nearly as much as it makes, or more"
 }
 
+// `member` is one of those at fault, if that's only a part of the loop.
+pub data Refusal { reason: Unsolvable, member: Size? = none }
+
 pub type Loop = eliminated(Factors) | followed(Circuit)
 
 // Neither a link nor a starting amount may be negative.
-pub fn Loop.new(links: [List<Term>]) -> Loop fails Unsolvable {
+pub fn Loop.new(links: [List<Term>]) -> Loop fails Refusal {
   solver = choose_solver(links)
-  if solver.keeps_too_little(links.size) { fail :runaway }
+  if solver.keeps_too_little(links.size) { fail Refusal { reason: :runaway } }
   solver
 }
 
-fn choose_solver(links: [List<Term>]) -> Loop fails Unsolvable {
+fn choose_solver(links: [List<Term>]) -> Loop fails Refusal {
   if links.size > max_small_size {
     can_eliminate = links.size <= max_eliminated_size
-    circuit = Circuit.new(links)
-    if circuit.settles_within(if can_eliminate { quick_rounds } else { patient_rounds }) {
-      return :followed(circuit)
-    }
-
-    if not can_eliminate { fail :unsettled }
+    max_rounds = if can_eliminate { quick_rounds } else { patient_rounds }
+    if settling_circuit(links, max_rounds) is some(circuit) { return :followed(circuit) }
+    if not can_eliminate { fail Refusal { reason: :unsettled } }
   }
 
   :eliminated(Factors.new(links))
+}
+
+// Returns none if it's still too slow with shortcuts for its tight loops.
+fn settling_circuit(links: [List<Term>], max_rounds: Size) -> Circuit? fails Refusal {
+  var circuit = Circuit.new(links)
+  for rounds in search_rounds {
+    trial = circuit.trial(rounds)
+    if trial.has_settled { return circuit }
+    circuit = Circuit.with_shortcuts(links, tight_loops.find(links, trial.totals))
+  }
+
+  if circuit.trial(max_rounds).has_settled { circuit } else { none }
 }
 
 // Replaces the amount that enters at each member with that member's total.
@@ -73,7 +92,7 @@ pub type Factors { rows: List<List<F64>> }
 
 // Since no link is negative, this needs no pivoting, and the pivots are all positive exactly when
 // the loop makes more than it consumes.
-fn Factors.new(links: [List<Term>]) -> Factors fails Unsolvable {
+fn Factors.new(links: [List<Term>]) -> Factors fails Refusal {
   size = links.size
   var rows = List.filled_by(size, _ => List.filled(size, 0.0))
   for member, outgoing in links {
@@ -82,7 +101,7 @@ fn Factors.new(links: [List<Term>]) -> Factors fails Unsolvable {
   }
 
   for pivot in 0..size {
-    if not (rows[pivot][pivot] > min_surplus) { fail :runaway }
+    if not (rows[pivot][pivot] > min_surplus) { fail Refusal { reason: :runaway } }
     for below in pivot + 1..size {
       if rows[below][pivot] == 0.0 { continue }
       rows.edit_two(pivot, below, (pivot_row, row) => {
@@ -103,10 +122,27 @@ fn Factors.solve(self, edit amounts: [F64]) {
   }
 }
 
+// Each member's total, if one unit enters at `entry`.
+fn Factors.totals_for(self, entry: Size) -> List<F64> {
+  var amounts = List.filled(@rows.size, 0.0)
+  amounts[entry] = 1.0
+  @solve(edit amounts)
+  amounts
+}
+
 fn dot(first: [F64], second: [F64]) -> F64 {
   var sum = 0.0
   for at, number in first { sum += number * second[at] }
   sum
+}
+
+// The links that stay among `members`, with each target as a position in `members`.
+pub fn links_among(members: [u32], links: [List<Term>]) -> List<List<Term>> {
+  var positions = Map<Size, Size>()
+  for position, member in members { positions[member] = position }
+  members.map(member => {
+    links[member].filter_map(link => Term { ..link, target: try positions.get(link.target) })
+  })
 }
 
 pub fn graph_of(links: [List<Term>]) -> graph.Graph {
@@ -118,10 +154,41 @@ pub fn graph_of(links: [List<Term>]) -> graph.Graph {
 // A member's link to itself is kept apart, as the share of its own product that it has left.
 // `order` has the members in the direction of the links, as far as a loop allows. Amounts that set
 // off in that order catch up with each other, where otherwise each might go all the way round
-// alone.
-pub type Circuit { links: List<List<Term>>, surpluses: List<F64>, order: List<u32> }
+// alone. `outlets` has each member whose total builds up at an extra member, and that extra one.
+pub type Circuit {
+  links: List<List<Term>>,
+  surpluses: List<F64>,
+  order: List<u32>,
+  outlets: List<(Size, Size)> = [],
+}
 
-fn Circuit.new(links: [List<Term>]) -> Circuit fails Unsolvable {
+// Each member of a tight loop gets an outlet, which takes over its links to the outside. What
+// enters the member goes straight to the loop's outlets, with all its turns already added up.
+fn Circuit.with_shortcuts(links: [List<Term>], groups: [List<u32>]) -> Circuit fails Refusal {
+  var changed = copy links, outlets = List<(Size, Size)>()
+  for members in groups {
+    factors = Factors.new(links_among(members, links)) catch refusal {
+      fail Refusal { ..refusal, member: members[0] }
+    }
+
+    gains = List.filled_by(members.size, entry => factors.totals_for(entry))
+    if List.filled_by(members.size, at => gains[at][at]).all(gain => gain < min_tight_gain) {
+      continue
+    }
+
+    first = changed.size
+    for at, member in members {
+      outlets.push((member, first + at))
+      changed.push(links[member].filter(link => not members.has(u32(link.target))))
+      changed[member] =
+        List.filled_by(members.size, to => Term { target: first + to, amount: gains[at][to] })
+    }
+  }
+
+  Circuit { ..Circuit.new(changed), outlets }
+}
+
+fn Circuit.new(links: [List<Term>]) -> Circuit fails Refusal {
   members = List.filled_by(links.size, member => member)
 
   // allow(slow-guard): checking the members once costs less than the search itself
@@ -129,7 +196,7 @@ fn Circuit.new(links: [List<Term>]) -> Circuit fails Unsolvable {
   var circuit = Circuit { links: [], surpluses: [], order }
   for member, outgoing in links {
     surplus = 1.0 - outgoing.filter(link => link.target == member).sum(link => link.amount)
-    if not (surplus > min_surplus) { fail :runaway }
+    if not (surplus > min_surplus) { fail Refusal { reason: :runaway, member } }
     circuit.links.push(outgoing.filter(link => link.target != member))
     circuit.surpluses.push(surplus)
   }
@@ -137,14 +204,27 @@ fn Circuit.new(links: [List<Term>]) -> Circuit fails Unsolvable {
   circuit
 }
 
+data Trial { has_settled: Bool, totals: List<F64> }
+
 // If it settles with an amount entering at every member, it settles for any amounts.
-fn Circuit.settles_within(self, rounds: Size) -> Bool {
-  var amounts = List.filled(@links.size, 1.0)
-  @follow(edit amounts, rounds * @links.size) and amounts.all(amount => amount.is_finite())
+fn Circuit.trial(self, rounds: Size) -> Trial {
+  var totals = List.filled(@links.size - @outlets.size, 1.0)
+  has_stopped = @follow(edit totals, rounds * @links.size)
+  Trial { has_settled: has_stopped and totals.all(total => total.is_finite()), totals }
 }
 
-// Passes amounts along the links until what's left is negligible. Returns false if it gave up.
-fn Circuit.follow(self, edit totals: [F64], max_steps: Int?) -> Bool {
+// Replaces the amount that enters at each member with its total. Returns false if it gave up.
+fn Circuit.follow(self, edit amounts: [F64], max_steps: Int?) -> Bool {
+  var totals = copy amounts
+  totals.grow_to(@links.size, 0.0)
+  has_settled = @pass_round(edit totals, max_steps)
+  for (member, outlet) in @outlets { totals[member] = totals[outlet] }
+  for member, edit amount in amounts { amount = totals[member] }
+  has_settled
+}
+
+// Passes amounts along the links until what's left is negligible.
+fn Circuit.pass_round(self, edit totals: [F64], max_steps: Int?) -> Bool {
   var arriving = copy totals, queue = Deque<Size>(), steps = 0
   var is_queued = arriving.map(amount => amount != 0.0)
   for member in @order {

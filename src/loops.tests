@@ -45,7 +45,10 @@ test "a large loop is only eliminated if it's slow to settle" {
 }
 
 test "a loop that consumes all that it makes is refused" {
-  expect Loop.new(ring(each(1, 2, 100), each(1.0, 1.0 - 1e-15, 1.5, 1e200))) fails :runaway
+  expect Loop.new(ring(each(1, 2, 100), each(1.0, 1.0 - 1e-15, 1.5, 1e200))) fails Refusal {
+    reason: :runaway,
+    ..,
+  }
 }
 
 // Each member passes on `gain` in all, in two very uneven parts, one of which goes round a ring.
@@ -65,7 +68,10 @@ test "whether a loop is refused depends on the share that it keeps, and not on i
   seed: u64,
 ) {
   size = each(2, 3, 6, 70)
-  expect Loop.new(uneven_loop(seed, size, each(1.0, 1.0 - 1e-13))) fails :runaway
+  expect Loop.new(uneven_loop(seed, size, each(1.0, 1.0 - 1e-13))) fails Refusal {
+    reason: :runaway,
+    ..,
+  }
 
   // What enters is all kept in the end.
   totals = solved(Loop.new(uneven_loop(seed, size, 1.0 - 1e-9)), entering_at_first(size, 1.0))
@@ -73,7 +79,7 @@ test "whether a loop is refused depends on the share that it keeps, and not on i
 }
 
 test "a runaway loop that's too large to eliminate is refused" {
-  expect Loop.new(ring(5001, 1e10)) fails :unsettled
+  expect Loop.new(ring(5001, 1e10)) fails Refusal { reason: :unsettled, .. }
 }
 
 test "the tiniest amount stops circling, and overflow shows" {
@@ -169,6 +175,17 @@ test "tight loops inside a large one hardly slow it down" (seed: u64) {
 
   links = restated(edit rng, links)
   solver = Loop.new(links)
-  expect solver is :followed(circuit) and circuit.settles_within(80)
+  expect solver is :followed(circuit) and circuit.trial(80).has_settled
   expect_balanced(links, solver, entering_at_first(links.size, 1.0))
+}
+
+test "a tight loop that consumes all that it makes is refused, and gets the blame" (seed: u64) {
+  var rng = random.new(seed), links = large_loop(edit rng, 300)
+  add_tight_loop(edit rng, edit links, 300, 0.99)
+  first = links.size
+  add_tight_loop(edit rng, edit links, 300, each(1.0, 1.001, 2.0))
+  expect Loop.new(restated(edit rng, links)) fails Refusal {
+    reason: :runaway,
+    member: some(member),
+  } and member >= first
 }

@@ -30,12 +30,13 @@ pub fn Network.new(source: Model, take links: List<List<Term>>) -> Network fails
   var solvers = List<Loop?>()
   for block in 0..blocks.count {
     members = blocks.members(block)
-    inner = links_among(members, links)
+    inner = loops.links_among(members, links)
     if inner.all(outgoing => outgoing.is_empty()) {
       solvers.push(none)
     } else {
-      solvers.push(Loop.new(inner) catch reason {
-        fail BadLoop { process: source.processes[members[members.size - 1]].id, reason }
+      solvers.push(Loop.new(inner) catch refusal {
+        blamed = members[refusal.member else (members.size - 1)]
+        fail BadLoop { process: source.processes[blamed].id, reason: refusal.reason }
       })
     }
   }
@@ -43,15 +44,6 @@ pub fn Network.new(source: Model, take links: List<List<Term>>) -> Network fails
   arriving = List.filled(links.size, 0.0)
   is_waiting = List.filled(blocks.count, false)
   Network { links, blocks, solvers, arriving, is_waiting }
-}
-
-// The links that stay among `members`, with each target as a position in `members`.
-fn links_among(members: [u32], links: [List<Term>]) -> List<List<Term>> {
-  var positions = Map<Size, Size>()
-  for position, member in members { positions[member] = position }
-  members.map(member => {
-    links[member].filter_map(link => Term { ..link, target: try positions.get(link.target) })
-  })
 }
 
 // Returns the total at each process that the seeds reach, unless it's zero. No seed may be
