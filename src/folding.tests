@@ -408,6 +408,12 @@ fn lines_for(source: Model, process: Size, figure: Figure) -> List<F64> {
 // A confidential process that adds to a figure.
 data Origin { process: Size, supplier: Size, net: F64, gross: F64, gateways: List<Size> }
 
+// The supplier beside whom the others come to least, if that's no more than `residue`.
+fn closest(candidates: [Size], residue: F64, others: fn(Size) -> F64) -> Size? {
+  supplier = try candidates.min_by(candidate => others(candidate).abs())
+  if others(supplier).abs() <= residue { supplier } else { none }
+}
+
 // `shares` has what each of the customer's purchases adds to the figure.
 fn plain_cause(
   origins: [Origin],
@@ -422,26 +428,25 @@ fn plain_cause(
   }
 
   residue = residue_share * origins.sum(origin => origin.gross)
-  for origin in origins {
-    others = origins.sum(other => if other.supplier == origin.supplier { 0.0 } else { other.net })
-    if others.abs() <= residue { return :only_from(origin.supplier) }
-  }
+  from = closest(origins.map(origin => origin.supplier), residue, supplier => {
+    origins.sum(other => if other.supplier == supplier { 0.0 } else { other.net })
+  })
 
-  for supplier in gateways {
-    others = origins.sum(other => if other.gateways.has(supplier) { 0.0 } else { other.net })
-    if others.abs() <= residue { return :only_through(supplier) }
-  }
+  if from is some(supplier) { return :only_from(supplier) }
+  through = closest(gateways, residue, supplier => {
+    origins.sum(other => if other.gateways.has(supplier) { 0.0 } else { other.net })
+  })
 
-  for share in shares {
-    others = shares.sum(other => if other.target == share.target { 0.0 } else { other.amount })
-    if others.abs() <= residue { return :only_through(share.target) }
-  }
+  if through is some(supplier) { return :only_through(supplier) }
+  direct = closest(shares.map(share => share.target), residue, supplier => {
+    shares.sum(other => if other.target == supplier { 0.0 } else { other.amount })
+  })
 
-  if origins.sum(origin => origin.net).abs() <= residue { return none }
+  if direct is some(supplier) { return :only_through(supplier) }
   alone = branches.keys().filter(supplier => {
     others =
       origins.sum(other => if branches[supplier].has(other.process) { 0.0 } else { other.net })
-    others.abs() <= residue
+    others.abs() <= residue and origins.any(origin => branches[supplier].has(origin.process))
   })
 
   :only_through(try alone.min_by(supplier => branches[supplier].size))
@@ -608,6 +613,17 @@ test "of the suppliers behind a credit, the one that makes the figure is named" 
     co2(-0.9) + "uses 1 kg c",
     "uses 1 kg d" + plants("uses 1 kg e", e),
   ).is_empty()
+}
+
+test "so is one whose footprint is tiny beside the amounts that cancel out" {
+  // c resells what e makes, and e's company also runs a and b.
+  (a, b) = ("company Acme\n" + co2(1e13), "company Acme\nuses 1 kg c\nuses 1 kg d\n" + co2(1e13))
+  expect causes(
+    buys_both + "uses 1 kg d",
+    a,
+    b,
+    "uses 1 kg e" + plants(co2(-1e13), "company Acme\n" + emits),
+  ) == [:only_through(3)]
 }
 
 test "a company behind a credit is exposed if each route passes through one of its processes" {

@@ -171,13 +171,10 @@ pub fn Branches.sole(self, amounts: [Term], residue: F64) -> Size? {
   for term in amounts { sums[@positions[term.target] + 1] += term.amount }
   for at in 1..sums.size { sums[at] += sums[at - 1] }
 
-  // If the whole figure cancels out, any branch that adds nothing would pass.
   total = sums[@positions.size]
-  if total.abs() <= residue { return none }
-
   alone = @spans.filter_map((supplier, spans) => {
     inside = spans.sum(span => sums[span.end] - sums[span.start])
-    if (total - inside).abs() <= residue {
+    if inside != 0.0 and (total - inside).abs() <= residue {
       some((spans.sum(span => span.end - span.start), supplier))
     } else {
       none
