@@ -119,6 +119,107 @@ test "fold writes the reduced model, compares the totals and warns" with scenari
   })
 }
 
+const refinery = """
+  unit kg mass 1
+  unit drum mass 200
+  unit t mass 1000
+  unit MJ energy 1
+  substance CO2 kg
+  process power MJ "Grid power"
+    uses 0.5 kg s1
+    emits 3 kg CO2
+  confidential process s1 kg "Harbor refinery"
+    uses 1 MJ power
+    emits 1 kg CO2
+  process flour t Flour
+    uses 1.25 drum s1
+  process air kg Air
+  """
+
+test "totals has a table for a confidential process too" with scenarios {
+  stdout = """
+    Grid power (power), per MJ
+                total
+      CO2 (kg)      7
+    Harbor refinery (s1), per kg
+                total
+      CO2 (kg)      8
+    Flour (flour), per t
+                total
+      CO2 (kg)   2000
+    Air (air), per kg
+      no emissions
+
+    """
+  with_model(refinery, () => { expect run_command("totals in") == CommandResult { stdout } })
+}
+
+test "a loop through a supplier folds exactly, after two wrong outputs are refused" with scenarios {
+  stdout = """
+    Grid power (power), per MJ
+                before  after  difference
+      CO2 (kg)       7      7           0
+    Flour (flour), per t
+                before  after  difference
+      CO2 (kg)    2000   2000           0
+    Air (air), per kg
+      no emissions
+    Removed 1 process and kept 3, with 4 warnings.
+    The largest relative difference is 0, and the tolerance is 0.
+
+    """
+  with_model(refinery, () => {
+    full = read_file_bytes("in")
+    write_file("cut", "SFPM cut short")
+    expect run_command("fold in cut") == refusal(
+      2,
+      "the output may hold confidential processes, but is damaged or of a later version: remove it first",
+    )
+    expect run_command("fold in ./in") == refusal(2, "the output would overwrite the input")
+    expect scenarios.read_file("cut") == "SFPM cut short" and read_file_bytes("in") == full
+
+    outcome = run_command("fold in out --tolerance 0")
+    expect outcome.exit_code == 0 and outcome.stdout == stdout
+    expect outcome.stderr.count("just one confidential supplier, Harbor refinery (s1)\n") == 4
+    expect run_command("show out").stdout == """
+      unit kg mass 1
+      unit t mass 1000
+      unit MJ energy 1
+      substance CO2 kg
+
+      process power MJ 'Grid power'
+        uses 0.5 MJ power
+        emits 3.5 kg CO2
+
+      process flour t Flour
+        uses 250 MJ power
+        emits 250 kg CO2
+
+      process air kg Air
+
+      """
+  })
+}
+
+test "incompatible units are refused even in a process that nobody buys from" with scenarios {
+  text = """
+    unit kg mass 1
+    unit kWh energy 3.6
+    substance CO2 kg
+    process chair kg Chair
+      emits 1 kg CO2
+    process power kWh "Grid power"
+      emits 0.5 kg CO2
+    confidential process s1 kg Smelter
+      uses 14 kg power
+    """
+  with_model(text, () => {
+    message = "incompatible units: s1 lists power in kg (mass), but it's measured in kWh (energy)"
+    expect run_command("fold in out") == refusal(1, message)
+    expect read_file_bytes("out") is none
+  })
+}
+
 test "a warning says when a figure only passes through one supplier" with scenarios {
   with_model(bicycle.replace("uses 2 item sup-102", ""), () => {
     expect run_command("fold in out").stderr.contains(
@@ -323,6 +424,33 @@ test "a supplier's emission that comes back through the customer is no second su
     text,
     "--blend",
     "pallet: the folded emission of SF6 comes from just one confidential supplier, Smelter (s2)",
+  )
+}
+
+test "blending drops a \"through just one\" warning, and --max-share is the guard" with scenarios {
+  text = """
+    unit kg mass 1
+    substance SF6 kg
+    process pallet kg Pallet
+      uses 1 kg s1
+      uses 1 kg s2
+    confidential process s1 kg Haulier
+      uses 0.001 kg pallet
+    confidential process s2 kg Smelter
+      uses 1 kg s3
+      emits 3 kg SF6
+    confidential process s3 kg Mine
+      emits 0.1 kg SF6
+    """
+  with_model(text, () => {
+    expect run_command("fold in out").stderr.contains("SF6 comes through just one")
+    expect run_command("fold in out --blend --strict").exit_code == 0
+  })
+
+  expect_exposed(
+    text,
+    "--blend --max-share 99",
+    "pallet: the folded emission of SF6 comes mostly through one confidential supplier, Smelter (s2)",
   )
 }
 
