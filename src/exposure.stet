@@ -2,7 +2,7 @@
 part exposure_proofs
 
 import ./recipes { Term }
-import ./suppliers { Branches }
+import ./suppliers { Branch, Routes }
 
 // What one confidential process's recipe adds to one of a customer's figures. `gross` is the same
 // with that recipe's credits counted as emissions. suppliers.stet explains the last two fields.
@@ -61,12 +61,16 @@ pub fn of(parts: [Contribution]) -> Exposure? {
 fn by_amounts(
   parts: [Contribution],
   purchases: [Term],
-  branches: Branches?,
+  routes: Routes,
+  branches: [Branch],
   max_share: Percent,
 ) -> Exposure? {
   by_supplier = summed(parts.map(part => Term { target: part.supplier, amount: part.amount }))
     .filter(share => share.amount != 0.0)
-  if despite_others(parts, by_supplier, purchases, branches) is some(exposure) { return exposure }
+  if despite_others(parts, by_supplier, purchases, routes, branches) is some(exposure) {
+    return exposure
+  }
+
   if main_source(by_supplier, max_share) is some(supplier) { return :mostly_from(supplier) }
 
   :mostly_through(try main_source(purchases, max_share))
@@ -86,7 +90,8 @@ fn despite_others(
   parts: [Contribution],
   by_supplier: [Term],
   purchases: [Term],
-  branches: Branches?,
+  routes: Routes,
+  branches: [Branch],
 ) -> Exposure? {
   residue = parts.sum(part => part.gross * max_residue)
   if sole_source(by_supplier, total_of(by_supplier), residue) is some(supplier) {
@@ -110,8 +115,15 @@ fn despite_others(
 
   // Only a credit can leave a supplier alone that's behind one who isn't.
   if parts.all(part => part.amount > 0.0) { return none }
-  by_process = parts.map(part => Term { target: part.process, amount: part.amount })
-  :only_through(try (try branches).sole(by_process, residue))
+  tally = routes.tally(parts.map(part => Term { target: part.process, amount: part.amount }))
+  alone = branches.filter_map(branch => {
+    inside = tally.inside(branch)
+    if inside == 0.0 or not ((tally.whole() - inside).abs() <= residue) { return none }
+    some((branch.process_count(), branch.supplier))
+  })
+
+  // Of several, it's the one with the smallest branch, so not a mere reseller.
+  :only_through(try alone.min()?.1)
 }
 
 // Adds up each supplier's shares. It keeps their order, which decides who is named in a tie.
@@ -145,11 +157,12 @@ pub spec fn stands_alone(part: Contribution, all: [Contribution]) -> Bool {
 
 // Takes the contributions to one of a customer's lists, and returns the exposed figures' targets.
 // For the figures that it has, `purchases` says what each direct supplier's footprint adds.
-// `branches` may be none if no contribution is a credit.
+// `branches` may be empty if no contribution is a credit.
 pub fn exposed_figures(
   contributions: [Contribution],
   purchases: Map<Size, List<Term>>,
-  branches: Branches?,
+  routes: Routes,
+  branches: [Branch],
   max_share: Percent,
 ) -> List<(Size, Exposure)> {
   // No figure is missed whose contributions all come from one supplier, or all through one.
@@ -196,7 +209,8 @@ pub fn exposed_figures(
     }
 
     target = figure[0].target
-    if (of(figure) else by_amounts(figure, purchases.get(target) else [], branches, max_share))
+    if (of(figure)
+          else by_amounts(figure, purchases.get(target) else [], routes, branches, max_share))
         is some(exposure) {
       exposed.push((target, exposure))
     }

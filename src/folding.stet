@@ -8,7 +8,7 @@ import ./model { Model, Title, keeps_public_processes }
 import ./network { Network }
 import ./rebuild { Survivor }
 import ./recipes { Recipe, Term, confidential_inputs, public_inputs }
-import ./suppliers { Branches, Routes }
+import ./suppliers { Branch, Routes }
 import ./totals { TooLarge }
 
 pub data Protection { max_share: Percent = 100.0, blend: Bool = false }
@@ -87,14 +87,14 @@ pub fn fold(
     if process.is_confidential { continue }
     own = all_recipes[customer]
     purchases = confidential_inputs(source, own)
-    routes = Routes.new(links, purchases)
-    gateways = routes.gateways(supplier_of)
+    routes = Routes.new(links, supplier_of, purchases)
+    gateways = routes.gateways()
 
     needs = chain.spread(purchases).map(demand => Need {
       process: demand.target,
       amount: demand.amount,
       supplier: supplier_of[demand.target],
-      gateways: gateways.get(demand.target) else panic("demand only goes where the links lead"),
+      gateways: gateways[routes.position_of(demand.target)],
     })
 
     buyer = Customer { position: customer, own, purchases, needs, routes }
@@ -150,14 +150,22 @@ fn Ledgers.fold_into(
 
   var warnings = List<Warning>()
   input_shares = @inputs.shares(customer.purchases, supplier_of)
-  for (target, cause) in exposure.exposed_figures(inputs, input_shares, none, max_share) {
+  for (target, cause) in exposure.exposed_figures(
+    inputs,
+    input_shares,
+    customer.routes,
+    [],
+    max_share,
+  ) {
     warnings.push(Warning { customer: customer.position, figure: :input(target), cause })
   }
 
   has_credit = emissions.any(part => part.amount < 0.0)
-  branches: Branches? = if has_credit { customer.routes.branches(supplier_of) } else { none }
+  branches: List<Branch> = if has_credit { customer.routes.branches() } else { [] }
   emission_shares = @emissions.shares(customer.purchases, supplier_of)
-  for (target, cause) in exposure.exposed_figures(emissions, emission_shares, branches, max_share) {
+  for (target, cause) in exposure.exposed_figures(
+    emissions, emission_shares, customer.routes, branches, max_share,
+  ) {
     warnings.push(Warning { customer: customer.position, figure: :emission(target), cause })
   }
 

@@ -46,13 +46,19 @@ pub fn of(source: Model) -> List<Size> {
 }
 
 // The processes that a customer's purchases reach along `links`. In `stops`, each is followed by
-// all those that can only be reached through it.
-pub type Routes { links: [List<Term>], purchases: [Term], stops: List<Stop> }
+// all those that can only be reached through it. `positions` says where each process is there.
+pub type Routes {
+  links: [List<Term>],
+  purchases: [Term],
+  stops: List<Stop>,
+  positions: Map<Size, Size>,
+}
 
-// Those behind the process come before position `end`.
-data Stop { process: Size, end: Size }
+// Those behind the process come before position `end`. `head` is the position of the first process
+// that every route to it passes through, which is its own if they share no other.
+data Stop { process: Size, supplier: Size, head: Size, end: Size }
 
-pub fn Routes.new(links: [List<Term>], purchases: [Term]) -> Routes {
+pub fn Routes.new(links: [List<Term>], supplier_of: [Size], purchases: [Term]) -> Routes {
   // The graph has only what's reached, so that its cost doesn't depend on the rest of the model.
   reached = graph.reachable(targets(purchases), process => targets(links[process])).keys()
   var nodes = Map<Size, Size>()
@@ -72,148 +78,155 @@ pub fn Routes.new(links: [List<Term>], purchases: [Term]) -> Routes {
     sizes[node] += tree.successors(node).sum(below => sizes[below])
   }
 
-  var stops = List<Stop>()
+  var stops = List<Stop>(), positions = nodes, head: Size = 0
   for node in reverse order {
-    stops.push(Stop { process: reached[node], end: stops.size + sizes[node] })
+    (at, process) = (stops.size, reached[node])
+    if stops.get(head)?.end == at { head = at }
+    stops.push(Stop { process, supplier: supplier_of[process], head, end: at + sizes[node] })
+    positions[process] = at
   }
 
-  Routes { links, purchases, stops }
+  Routes { links, purchases, stops, positions }
 }
 
-// Returns the head of each process. That's the first process that every route to it passes through,
-// which is itself if they share no other.
-fn Routes.heads(self) -> Map<Size, Size> {
-  var found = Map<Size, Size>(), at = 0
-  while @stops.get(at) is some(head) {
-    for stop in @stops[at..head.end] { found[stop.process] = head.process }
-    at = head.end
-  }
-
-  found
+pub fn Routes.position_of(self, process: Size) -> Size {
+  @positions.get(process) else panic("demand only goes where the links lead")
 }
 
-// Returns the gateways of each process, in order.
-// They're the suppliers that every route to it passes through, its own included, except for any
-// that's wholly behind another. There's always one, and only companies can make it more.
-//
-// Merging a company's processes into one node won't do, since that would make up routes that enter
-// at one of them and leave from another.
-pub fn Routes.gateways(self, suppliers: [Size]) -> Map<Size, List<Size>> {
-  heads = @heads()
-
-  // A supplier whose processes all have one head either runs that head, or is wholly behind it.
-  var first_heads = Map<Size, Size>(), scattered = Set<Size>()
-  for process, head in heads {
-    supplier = suppliers[process]
-    if first_heads.get_or_insert(supplier, head) != head { scattered.add(supplier) }
-  }
-
-  if scattered.is_empty() {
-    return Map.of_pairs(heads.map((process, head) => (process, [suppliers[head]])))
-  }
-
-  var found = @always_passed(process => {
-    supplier = suppliers[process]
-    if heads[process] == process or scattered.has(supplier) { supplier } else { none }
-  })
-
-  // What's passed on the way to all of a supplier's processes is itself, and any that it's behind.
-  var in_front = Map<Size, List<Size>>()
-  for process, passed in found {
-    keep_common(edit in_front.get_or_insert_by(suppliers[process], () => copy passed), passed)
-  }
-
-  for _, edit passed in found { passed.retain(supplier => in_front[supplier].size == 1) }
-  found
-}
-
-// A supplier's branch is the processes that can only be reached through it, its own included. Every
-// supplier has one, however far behind others it is. They're kept as spans of the stops, since a
-// list of them for each supplier in a long chain would fill memory.
-pub type Branches { positions: Map<Size, Size>, spans: Map<Size, List<Span>> }
+// What lies behind a supplier: the processes that can only be reached through it, its own included.
+// They're kept as spans of the stops, since a list of them for each supplier in a long chain would
+// fill memory.
+pub type Branch { pub readonly supplier: Size, spans: List<Span> = [] }
 
 data Span { start: Size, end: Size }
 
-pub fn Routes.branches(self, suppliers: [Size]) -> Branches {
-  var positions = Map<Size, Size>(), spans = Map<Size, List<Span>>()
-  for at, stop in @stops {
-    positions[stop.process] = at
-    add_span(edit spans.get_or_insert(suppliers[stop.process], []), at, stop)
+pub fn Branch.process_count(self) -> Int { @spans.sum(span => span.end - span.start) }
+
+// Adds the stop at this position, and all that's behind it. The stops have to come in order.
+fn Branch.add(edit self, at: Size, stop: Stop) {
+  if at >= (@spans.last()?.end else 0) { @spans.push(Span { start: at, end: stop.end }) }
+}
+
+// Every supplier has a branch, however far behind others it is.
+pub fn Routes.branches(self) -> List<Branch> { @branches_where(_ => true) }
+
+// The branches of some suppliers, in order. `is_wanted` gets the positions of a supplier's stops.
+fn Routes.branches_where(self, is_wanted: fn([Size]) -> Bool) -> List<Branch> {
+  var by_supplier: List<Size> = List.filled_by(@stops.size, at => at), branches = List<Branch>()
+  by_supplier.sort_by_int(at => @stops[at].supplier)
+  for own in by_supplier.chunks_by(at => @stops[at].supplier) {
+    if not is_wanted(own) { continue }
+    var branch = Branch { supplier: @stops[own[0]].supplier }
+    for at in own { branch.add(at, @stops[at]) }
+    branches.push(branch)
   }
 
-  // A company with several spans may stand before a process that none of its own does alone.
-  split = Set.of(spans.keys().filter(supplier => spans[supplier].size > 1))
-  if not split.is_empty() {
-    passed = @always_passed(process => if split.has(suppliers[process]) {
-      suppliers[process]
-    } else {
-      none
-    })
+  @widen_companies(edit branches)
+  branches
+}
 
-    for supplier in split { spans[supplier].clear() }
-    for at, stop in @stops {
-      for supplier in passed[stop.process] { add_span(edit spans[supplier], at, stop) }
-    }
+// A company with several spans may stand before a process that none of its own does alone. Merging
+// its processes into one node of the graph won't do, since that would make up routes that enter at
+// one of them and leave from another.
+fn Routes.widen_companies(self, edit branches: [Branch]) {
+  var split = Map<Size, Size>()
+  for index, branch in branches {
+    if branch.spans.size > 1 { split[branch.supplier] = index }
   }
 
-  Branches { positions, spans }
+  if split.is_empty() { return }
+  for _, index in split { branches[index].spans.clear() }
+  for at, passed in @always_passed(@stops.map(stop => split.get(stop.supplier))) {
+    for index in passed { branches[index].add(at, @stops[at]) }
+  }
 }
 
-fn add_span(edit spans: List<Span>, at: Size, stop: Stop) {
-  if at >= (spans.last()?.end else 0) { spans.push(Span { start: at, end: stop.end }) }
-}
-
-// Takes what each process adds to a figure, and returns a supplier outside whose branch they come
-// to no more than `residue`. Of several, it's the one with the smallest branch, so not a mere
-// reseller.
-pub fn Branches.sole(self, amounts: [Term], residue: F64) -> Size? {
-  var sums = List.filled(@positions.size + 1, 0.0)
-  for term in amounts { sums[@positions[term.target] + 1] += term.amount }
-  for at in 1..sums.size { sums[at] += sums[at - 1] }
-
-  total = sums[@positions.size]
-  alone = @spans.filter_map((supplier, spans) => {
-    inside = spans.sum(span => sums[span.end] - sums[span.start])
-    if inside != 0.0 and (total - inside).abs() <= residue {
-      some((spans.sum(span => span.end - span.start), supplier))
-    } else {
-      none
-    }
-  })
-
-  alone.min()?.1
-}
-
-// For each process, the suppliers that `marked` gives on every route to it, in order.
-fn Routes.always_passed(self, marked: fn(Size) -> Size?) -> Map<Size, List<Size>> {
-  var found = Map<Size, List<Size>>(), arrivals = Deque<(Size, List<Size>)>()
-  for purchase in @purchases { arrivals.push_back((purchase.target, [])) }
+// For each stop, the marks that are on every route to it, in order. Each stop may have one mark.
+fn Routes.always_passed(self, marks: [Size?]) -> List<List<Size>> {
+  var found = List.filled_by(@stops.size, _ => List<Size>())
+  var is_reached = List.filled(@stops.size, false), arrivals = Deque<(Size, List<Size>)>()
+  for purchase in @purchases { arrivals.push_back((@position_of(purchase.target), [])) }
 
   // Each list starts as one route's, and shrinks as others arrive.
-  while arrivals.pop_front() is some((process, before)) {
+  while arrivals.pop_front() is some((at, before)) {
     var passed = before
-    if marked(process) is some(supplier) {
-      at = passed.partition_point(other => other < supplier)
-      if passed.get(at) != supplier { passed.insert(at, supplier) }
+    if marks[at] is some(mark) {
+      place = passed.partition_point(other => other < mark)
+      if passed.get(place) != mark { passed.insert(place, mark) }
     }
 
-    if found.get(process) is some(known) {
-      keep_common(edit passed, known)
-      if passed.size == known.size { continue }
+    if replace(edit is_reached[at], true) {
+      keep_common(edit passed, found[at])
+      if passed.size == found[at].size { continue }
     }
 
-    for link in @links[process] { arrivals.push_back((link.target, passed)) }
-    found[process] = passed
+    for link in @links[@stops[at].process] {
+      arrivals.push_back((@position_of(link.target), passed))
+    }
+
+    found[at] = passed
   }
 
   found
 }
 
+// Returns the gateways of the process at each position, in order. They're the suppliers whose
+// branches it's in, except for any that's wholly behind another. There's always one, and only
+// companies can make it more.
+pub fn Routes.gateways(self) -> List<List<Size>> {
+  // Leaving out the plainest cases first keeps the lists short, even in a long chain.
+  var branches = @branches_where(own => not @is_behind_one_head(own))
+  candidates = @owners(branches)
+  if candidates.all(suppliers => suppliers.size == 1) { return candidates }
+
+  branches.retain(branch => not branch.is_inside_another(candidates))
+  @owners(branches)
+}
+
+// For each stop, the suppliers of those branches that it's in.
+fn Routes.owners(self, branches: [Branch]) -> List<List<Size>> {
+  var found = List.filled_by(@stops.size, _ => List<Size>())
+  for branch in branches {
+    for span in branch.spans {
+      for edit suppliers in found[span.start..span.end] { suppliers.push(branch.supplier) }
+    }
+  }
+
+  found
+}
+
+// Whether these stops all have the same head, and it isn't one of them.
+fn Routes.is_behind_one_head(self, positions: [Size]) -> Bool {
+  head = @stops[positions[0]].head
+  positions.all(at => at != head and @stops[at].head == head)
+}
+
+// `owners` has, for each stop, the suppliers whose branches it's in, in order.
+fn Branch.is_inside_another(self, owners: [List<Size>]) -> Bool {
+  var common = copy owners[@spans[0].start]
+  for span in @spans[1..] { keep_common(edit common, owners[span.start]) }
+  common.size > 1
+}
+
+// What the processes add to one figure, as a running sum over the stops.
+pub type Tally { sums: List<F64> }
+
+pub fn Routes.tally(self, by_process: [Term]) -> Tally {
+  var sums = List.filled(@stops.size + 1, 0.0)
+  for term in by_process { sums[@position_of(term.target) + 1] += term.amount }
+  for at in 1..sums.size { sums[at] += sums[at - 1] }
+  Tally { sums }
+}
+
+pub fn Tally.whole(self) -> F64 { @sums[@sums.size - 1] }
+
+pub fn Tally.inside(self, branch: Branch) -> F64 {
+  branch.spans.sum(span => @sums[span.end] - @sums[span.start])
+}
+
 // `others` has to be in order.
-fn keep_common(edit suppliers: List<Size>, others: [Size]) {
-  suppliers.retain(
-    supplier => others.get(others.partition_point(other => other < supplier)) == supplier
-  )
+fn keep_common(edit items: List<Size>, others: [Size]) {
+  items.retain(item => others.get(others.partition_point(other => other < item)) == item)
 }
 
 fn targets(terms: [Term]) -> List<Size> { terms.map(term => term.target) }
