@@ -1,4 +1,5 @@
 // Finds the folded figures that give away something about a single confidential supplier.
+// `Judge.verdict` lists the rules, and each has a function below it.
 part exposure_proofs
 
 import ./recipes { Term }
@@ -26,8 +27,39 @@ pub type Exposure =
   | mostly_from(Size)     // Its recipes list more of the figure than is allowed.
   | mostly_through(Size)  // More than is allowed comes with what the customer buys from it.
 
-// Takes the contributions to one figure. The customer's own share doesn't hide a supplier's, since
-// whoever knows it can subtract it.
+// Judges one customer's figures. Few of them need `branches`, so it's none until one does.
+type Judge { routes: read Routes, max_share: Percent, branches: List<Branch>? = none }
+
+// The first rule that finds a supplier decides who is named.
+//
+// `parts` are the contributions to one figure. They leave out the customer's own share, which hides
+// nobody, since whoever knows it can subtract it. `direct_shares` divides the same figure among the
+// suppliers that the customer buys from, or is empty.
+fn Judge.verdict(edit self, parts: [Contribution], direct_shares: [Term]) -> Exposure? {
+  require parts.size > 0
+
+  claim if of(parts) is not none { result is not none }
+
+  // Nobody else adds to the figure.
+  if of(parts) is some(exposure) { return exposure }
+
+  // What the others add cancels out, or is lost in the rounding.
+  residue = parts.sum(part => part.gross * max_residue)
+  by_recipe = shares_by_recipe(parts)
+  if sole_share(by_recipe, residue) is some(supplier) { return :only_from(supplier) }
+  if sole_gateway(parts, by_recipe, residue) is some(supplier) { return :only_through(supplier) }
+  if sole_share(direct_shares, residue) is some(supplier) { return :only_through(supplier) }
+  if @sole_branch(parts, residue) is some(supplier) { return :only_through(supplier) }
+
+  // The others add something, but too little for --max-share.
+  if main_share(by_recipe, @max_share) is some(supplier) { return :mostly_from(supplier) }
+  if main_share(direct_shares, @max_share) is some(supplier) { return :mostly_through(supplier) }
+
+  none
+}
+
+// Finds a supplier that lists all of a figure, or else the first gateway that all of it passes
+// through, whatever the amounts are.
 pub fn of(parts: [Contribution]) -> Exposure? {
   require parts.size > 0
 
@@ -56,89 +88,71 @@ pub fn of(parts: [Contribution]) -> Exposure? {
   none
 }
 
-// Judges a figure that several suppliers add to by how much each adds. `purchases` divides the same
-// figure among the direct suppliers, or is empty.
-fn by_amounts(
-  parts: [Contribution],
-  purchases: [Term],
-  routes: Routes,
-  branches: [Branch],
-  max_share: Percent,
-) -> Exposure? {
-  by_supplier = summed(parts.map(part => Term { target: part.supplier, amount: part.amount }))
+// Divides a figure by whose recipe lists it.
+fn shares_by_recipe(parts: [Contribution]) -> List<Term> {
+  summed(parts.map(part => Term { target: part.supplier, amount: part.amount }))
     .filter(share => share.amount != 0.0)
-  if despite_others(parts, by_supplier, purchases, routes, branches) is some(exposure) {
-    return exposure
-  }
-
-  if main_source(by_supplier, max_share) is some(supplier) { return :mostly_from(supplier) }
-
-  :mostly_through(try main_source(purchases, max_share))
 }
 
-// The supplier whose share is more than `max_share` of them all, with their signs ignored. Rounding
-// mustn't lift one that's just at the limit over it.
-fn main_source(shares: [Term], max_share: Percent) -> Size? {
-  if max_share == 100.0 { return none }
-  limit = shares.sum(share => share.amount.abs()) * (max_share / 100.0 + max_residue)
-  shares.first_where(share => share.amount.abs() > limit)?.target
+// The supplier beside whose share the others come to no more than `residue`.
+fn sole_share(shares: [Term], residue: F64) -> Size? {
+  closest_share(shares, sum_of(shares), residue)
 }
 
-// Finds a supplier that stands alone because what the others add cancels out, or is lost in the
-// rounding.
-fn despite_others(
-  parts: [Contribution],
-  by_supplier: [Term],
-  purchases: [Term],
-  routes: Routes,
-  branches: [Branch],
-) -> Exposure? {
-  residue = parts.sum(part => part.gross * max_residue)
-  if sole_source(by_supplier, total_of(by_supplier), residue) is some(supplier) {
-    return :only_from(supplier)
-  }
-
+// The gateway that all of a figure passes through, but for `residue`.
+fn sole_gateway(parts: [Contribution], by_recipe: [Term], residue: F64) -> Size? {
   var passing = List<Term>()
   for part in parts {
     for gateway in part.gateways { passing.push(Term { target: gateway, amount: part.amount }) }
   }
 
-  // A part that has several gateways is in each one's share, so then those add up to too much.
-  is_overlapping = passing.size > parts.size
-  by_gateway = recipes.merged(passing)
-  total = total_of(if is_overlapping { by_supplier } else { by_gateway })
-  if sole_source(by_gateway, total, residue) is some(supplier) { return :only_through(supplier) }
+  shares = recipes.merged(passing)
+  if parts.all(part => part.gateways.size == 1) { return sole_share(shares, residue) }
 
-  if sole_source(purchases, total_of(purchases), residue) is some(supplier) {
-    return :only_through(supplier)
-  }
+  // A part that has several gateways is in each one's share, so those don't add up to the figure.
+  // Using this sum above too would round differently, and change a few warnings right at the limit.
+  closest_share(shares, sum_of(by_recipe), residue)
+}
 
+// The supplier whose branch has all of a figure, but for `residue`. Of several, it's the one with
+// the smallest branch, so not a mere reseller, and then the first in the model.
+fn Judge.sole_branch(edit self, parts: [Contribution], residue: F64) -> Size? {
   // Only a credit can leave a supplier alone that's behind one who isn't.
   if parts.all(part => part.amount > 0.0) { return none }
-  tally = routes.tally(parts.map(part => Term { target: part.process, amount: part.amount }))
+  if @branches is none { @branches = @routes.branches() }
+  branches = try @branches
+
+  tally = @routes.tally(parts.map(part => Term { target: part.process, amount: part.amount }))
   alone = branches.filter_map(branch => {
-    inside = tally.inside(branch)
-    if inside == 0.0 or not ((tally.whole() - inside).abs() <= residue) { return none }
-    some((branch.process_count(), branch.supplier))
+    share = tally.inside(branch)
+    is_alone = share != 0.0 and (tally.whole() - share).abs() <= residue
+    if is_alone { some((branch.process_count(), branch.supplier)) } else { none }
   })
 
-  // Of several, it's the one with the smallest branch, so not a mere reseller.
-  :only_through(try alone.min()?.1)
+  alone.min()?.1
 }
+
+// The supplier whose share is more than `max_share` of them all, with their signs ignored. Rounding
+// mustn't lift one that's just at the limit over it.
+fn main_share(shares: [Term], max_share: Percent) -> Size? {
+  if max_share == 100.0 { return none }
+  limit = shares.sum(share => share.amount.abs()) * (max_share / 100.0 + max_residue)
+  shares.first_where(share => share.amount.abs() > limit)?.target
+}
+
+// The first supplier whose share is closest to `whole`, if that's within `residue`.
+fn closest_share(shares: [Term], whole: F64, residue: F64) -> Size? {
+  closest = try shares.min_by(share => (whole - share.amount).abs())
+  if (whole - closest.amount).abs() <= residue { closest.target } else { none }
+}
+
+fn sum_of(shares: [Term]) -> F64 { shares.sum(share => share.amount) }
 
 // Adds up each supplier's shares. It keeps their order, which decides who is named in a tie.
 pub fn summed(shares: [Term]) -> List<Term> {
   var sums = Map<Size, F64>()
   for share in shares { sums.get_or_insert(share.target, 0.0) += share.amount }
   sums.map((target, amount) => Term { target, amount })
-}
-
-fn total_of(shares: [Term]) -> F64 { shares.sum(share => share.amount) }
-
-// The supplier without whose share the rest of `total` is no more than `residue`, if there is one.
-fn sole_source(shares: [Term], total: F64, residue: F64) -> Size? {
-  closest = try shares.min_by(share => (total - share.amount).abs())
-  if (total - closest.amount).abs() <= residue { closest.target } else { none }
 }
 
 // Whether `part` adds to its figure, and all else that does has its supplier, or one of its
@@ -156,13 +170,11 @@ pub spec fn stands_alone(part: Contribution, all: [Contribution]) -> Bool {
 }
 
 // Takes the contributions to one of a customer's lists, and returns the exposed figures' targets.
-// For the figures that it has, `purchases` says what each direct supplier's footprint adds.
-// `branches` may be empty if no contribution is a credit.
+// For the figures that it has, `direct_shares` says what each direct supplier's footprint adds.
 pub fn exposed_figures(
   contributions: [Contribution],
-  purchases: Map<Size, List<Term>>,
+  direct_shares: Map<Size, List<Term>>,
   routes: Routes,
-  branches: [Branch],
   max_share: Percent,
 ) -> List<(Size, Exposure)> {
   // No figure is missed whose contributions all come from one supplier, or all through one.
@@ -176,7 +188,7 @@ pub fn exposed_figures(
   var parts = contributions.filter(part => part.amount != 0.0)
   parts.sort_by_int(part => part.target)
 
-  var exposed = List<(Size, Exposure)>()
+  var judge = Judge { routes, max_share }, exposed = List<(Size, Exposure)>()
   figures = parts.chunks_by(part => part.target)
   prove every part in contributions {
     if part.amount != 0.0 {
@@ -209,9 +221,7 @@ pub fn exposed_figures(
     }
 
     target = figure[0].target
-    if (of(figure)
-          else by_amounts(figure, purchases.get(target) else [], routes, branches, max_share))
-        is some(exposure) {
+    if judge.verdict(figure, direct_shares.get(target) else []) is some(exposure) {
       exposed.push((target, exposure))
     }
   }

@@ -8,7 +8,7 @@ import ./model { Model, Title, keeps_public_processes }
 import ./network { Network }
 import ./rebuild { Survivor }
 import ./recipes { Recipe, Term, confidential_inputs, public_inputs }
-import ./suppliers { Branch, Routes }
+import ./suppliers { Routes }
 import ./totals { TooLarge }
 
 pub data Protection { max_share: Percent = 100.0, blend: Bool = false }
@@ -149,22 +149,16 @@ fn Ledgers.fold_into(
   }
 
   var warnings = List<Warning>()
-  input_shares = @inputs.shares(customer.purchases, supplier_of)
+  input_shares = @inputs.direct_shares(customer.purchases, supplier_of)
   for (target, cause) in exposure.exposed_figures(
-    inputs,
-    input_shares,
-    customer.routes,
-    [],
-    max_share,
+    inputs, input_shares, customer.routes, max_share,
   ) {
     warnings.push(Warning { customer: customer.position, figure: :input(target), cause })
   }
 
-  has_credit = emissions.any(part => part.amount < 0.0)
-  branches: List<Branch> = if has_credit { customer.routes.branches() } else { [] }
-  emission_shares = @emissions.shares(customer.purchases, supplier_of)
+  emission_shares = @emissions.direct_shares(customer.purchases, supplier_of)
   for (target, cause) in exposure.exposed_figures(
-    emissions, emission_shares, customer.routes, branches, max_share,
+    emissions, emission_shares, customer.routes, max_share,
   ) {
     warnings.push(Warning { customer: customer.position, figure: :emission(target), cause })
   }

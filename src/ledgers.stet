@@ -118,7 +118,7 @@ pub fn Ledger.contributions(self, needs: [Need]) -> List<Contribution> {
 }
 
 // Divides each of a customer's figures by the supplier that it bought from directly.
-pub fn Ledger.shares(self, purchases: [Term], supplier_of: [Size]) -> Map<Size, List<Term>> {
+pub fn Ledger.direct_shares(self, purchases: [Term], supplier_of: [Size]) -> Map<Size, List<Term>> {
   var by_figure = Map<Size, List<Term>>()
   for purchase in purchases {
     for term in @accounts[purchase.target].embodied {
