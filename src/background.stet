@@ -1,9 +1,9 @@
 // The totals that blending puts in place of public products, and whose emissions are in them. They
 // are the source's totals, so they have every loop in them, even one through a customer.
 import ./exposure { max_residue }
-import ./model { Model }
+import ./inventory { Inventory }
 import ./network { Network }
-import ./recipes { Recipe, Term }
+import ./recipes { Term }
 import ./totals { Footprint }
 
 pub type Background {
@@ -22,12 +22,14 @@ data Group { substance: Size, start: Size, end: Size }
 
 data Sum { net: F64 = 0.0, gross: F64 = 0.0 }
 
-pub fn Background.new(source: Model, all_recipes: [Recipe], supplier_of: [Size]) -> Background {
+pub fn Background.new(inventory: Inventory) -> Background {
+  (source, all_recipes, supplier_of) =
+    (inventory.source, inventory.recipes[..], inventory.supplier_of[..])
   var is_consumed = List.filled(all_recipes.size, false)
   var lines = List.filled_by(source.substances.size, _ => List<Term>())
   for at, recipe in all_recipes {
     if not source.processes[at].is_confidential { continue }
-    for input in recipes.public_inputs(source, recipe) { is_consumed[input.target] = true }
+    for input in inventory.public_inputs(at) { is_consumed[input.target] = true }
     for emission in recipe.emissions {
       lines[emission.target].push(Term { ..emission, target: at })
     }

@@ -3,11 +3,12 @@
 // that much of their recipes to the customer's own.
 import ./background { Background }
 import ./exposure { Contribution, Exposure, Percent }
+import ./inventory { Inventory }
 import ./ledgers { Ledger, Need }
 import ./model { Model, Title, keeps_public_processes }
 import ./network { Network }
 import ./rebuild { Survivor }
-import ./recipes { Recipe, Term, confidential_inputs, public_inputs }
+import ./recipes { Recipe, Term }
 import ./suppliers { Routes }
 import ./totals { TooLarge }
 
@@ -46,62 +47,41 @@ pub fn fold(
     }
   }
 
-  all_recipes = recipes.of(source)
-
-  // Demand stops at a process that remains, since that one's own recipe goes on from there.
-  confidential_part = List.filled_by(all_recipes.size, at => {
-    if source.processes[at].is_confidential {
-      Recipe { ..all_recipes[at], inputs: confidential_inputs(source, all_recipes[at]) }
-    } else {
-      Recipe { inputs: [], emissions: [] }
-    }
-  })
-
-  links = confidential_part.map(recipe => copy recipe.inputs)
-  var chain = Network.new(source, links), survivors = List<Survivor>(), warnings = List<Warning>()
+  inventory = Inventory.new(source)
+  var chain = Network.new(source, inventory.links)
+  var survivors = List<Survivor>(), warnings = List<Warning>()
 
   // An input has no credits, so one purchase can't cancel out, and only a limit needs it weighed.
   max_share = protection.max_share
-  weighed = if max_share < 100.0 { bought_directly(source, all_recipes) } else { Set<Size>() }
+  weighed = if max_share < 100.0 { bought_directly(inventory) } else { Set<Size>() }
   plain = Ledgers {
-    inputs: ledgers.of_inputs(source, all_recipes, edit chain, weighed),
-    emissions: ledgers.of_emissions(
-      source,
-      all_recipes,
-      totals.by_recipes(source, confidential_part),
-    ),
+    inputs: ledgers.of_inputs(inventory, edit chain, weighed),
+    emissions: ledgers.of_emissions(inventory),
   }
 
-  supplier_of = suppliers.of(source)
-  var blender: Blender? = if protection.blend {
-    Blender.new(source, all_recipes, supplier_of)
-  } else {
-    none
-  }
-
+  var blender: Blender? = if protection.blend { Blender.new(inventory) } else { none }
   var blended_count: Size = 0
   for customer, process in source.processes {
     invariant survivors.map(survivor => Int(survivor.position))
       == range_list(0, customer).filter(at => not source.processes[at].is_confidential)
 
     if process.is_confidential { continue }
-    own = all_recipes[customer]
-    purchases = confidential_inputs(source, own)
-    routes = Routes.new(links, supplier_of, purchases)
+    purchases = inventory.confidential_inputs(customer)
+    routes = Routes.new(inventory.links, inventory.supplier_of, purchases)
     gateways = routes.gateways()
 
     needs = chain.spread(purchases).map(demand => Need {
       process: demand.target,
       amount: demand.amount,
-      supplier: supplier_of[demand.target],
+      supplier: inventory.supplier_of[demand.target],
       gateways: gateways[routes.position_of(demand.target)],
     })
 
-    buyer = Customer { position: customer, own, purchases, needs, routes }
+    buyer = Customer { position: customer, purchases, needs, routes }
 
-    var outcome = plain.fold_into(buyer, source, supplier_of, max_share)
+    var outcome = plain.fold_into(buyer, inventory, max_share)
     if edit blender is some(instead) and not outcome.warnings.is_empty() {
-      afresh = instead.ledgers.fold_into(buyer, source, supplier_of, max_share)
+      afresh = instead.ledgers.fold_into(buyer, inventory, max_share)
       outcome = instead.with_kept_warnings(afresh, unblended: outcome)
       blended_count += 1
     }
@@ -115,13 +95,7 @@ pub fn fold(
 }
 
 // A public process. `purchases` are the confidential products in its own recipe.
-data Customer {
-  position: Size,
-  own: read Recipe,
-  purchases: [Term],
-  needs: [Need],
-  routes: read Routes,
-}
+data Customer { position: Size, purchases: [Term], needs: [Need], routes: read Routes }
 
 data Ledgers { inputs: Ledger, emissions: Ledger }
 
@@ -132,31 +106,30 @@ data Outcome { recipe: Recipe, consumed: List<Term>, warnings: List<Warning> }
 fn Ledgers.fold_into(
   self,
   customer: Customer,
-  source: Model,
-  supplier_of: [Size],
+  inventory: Inventory,
   max_share: Percent,
 ) -> Outcome {
   inputs = @inputs.contributions(customer.needs)
   emissions = @emissions.contributions(customer.needs)
   consumed = terms_of(inputs)
   recipe = Recipe {
-    inputs: recipes.merged(public_inputs(source, customer.own) + consumed),
-    emissions: recipes.merged(customer.own.emissions + terms_of(emissions)),
+    inputs: recipes.merged(inventory.public_inputs(customer.position) + consumed),
+    emissions: recipes.merged(inventory.recipes[customer.position].emissions + terms_of(emissions)),
   }
 
   if not is_finite(recipe) {
-    fail TooLarge { process: source.processes[customer.position].id }
+    fail TooLarge { process: inventory.source.processes[customer.position].id }
   }
 
   var warnings = List<Warning>()
-  input_shares = @inputs.direct_shares(customer.purchases, supplier_of)
+  input_shares = @inputs.direct_shares(customer.purchases, inventory.supplier_of)
   for (target, cause) in exposure.exposed_figures(
     inputs, input_shares, customer.routes, max_share,
   ) {
     warnings.push(Warning { customer: customer.position, figure: :input(target), cause })
   }
 
-  emission_shares = @emissions.direct_shares(customer.purchases, supplier_of)
+  emission_shares = @emissions.direct_shares(customer.purchases, inventory.supplier_of)
   for (target, cause) in exposure.exposed_figures(
     emissions, emission_shares, customer.routes, max_share,
   ) {
@@ -168,10 +141,10 @@ fn Ledgers.fold_into(
 
 data Blender { ledgers: Ledgers, background: Background }
 
-fn Blender.new(source: Model, all_recipes: [Recipe], supplier_of: [Size]) -> Blender {
-  background = Background.new(source, all_recipes, supplier_of)
-  emissions = ledgers.blended(source, all_recipes, background.footprints)
-  Blender { ledgers: Ledgers { inputs: ledgers.empty(source), emissions }, background }
+fn Blender.new(inventory: Inventory) -> Blender {
+  background = Background.new(inventory)
+  emissions = ledgers.blended(inventory, background.footprints)
+  Blender { ledgers: Ledgers { inputs: ledgers.empty(inventory), emissions }, background }
 }
 
 // Blending counts a product's totals as those of the supplier that consumed it. That hides nobody
@@ -192,11 +165,11 @@ fn Blender.with_kept_warnings(edit self, take blended: Outcome, unblended: Outco
 }
 
 // The confidential products that public processes buy.
-fn bought_directly(source: Model, all_recipes: [Recipe]) -> Set<Size> {
+fn bought_directly(inventory: Inventory) -> Set<Size> {
   var bought = Set<Size>()
-  for at, recipe in all_recipes {
-    if source.processes[at].is_confidential { continue }
-    for purchase in confidential_inputs(source, recipe) { bought.add(purchase.target) }
+  for at in 0..inventory.recipes.size {
+    if inventory.is_confidential(at) { continue }
+    for purchase in inventory.confidential_inputs(at) { bought.add(purchase.target) }
   }
 
   bought

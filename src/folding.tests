@@ -562,7 +562,7 @@ test "buying from a fully offset supplier too doesn't hide my only other one" (s
   offset = samples.with_offset_supplier(source, seed)
   expect_plain_warnings(offset)
 
-  if confidential_inputs(source, recipes.of(source)[0]).size == 1 {
+  if recipes.confidential_inputs(source, recipes.of(source)[0]).size == 1 {
     warned = fold(offset).warnings.map(warning => warning.figure)
     expect fold(source).warnings
       .all(warning => warning.figure is :input(_) or warned.has(warning.figure))
@@ -575,7 +575,7 @@ test "a supplier is exposed wherever it is, if all that doesn't pass through it 
   sample = each(samples.model_with_shared_suppliers(seed), samples.model_with_long_chains(seed))
   source = each(sample, samples.with_companies(sample, seed))
   positions = List.filled_by(source.processes.size, at => at)
-  direct = confidential_inputs(source, recipes.of(source)[0])
+  direct = recipes.confidential_inputs(source, recipes.of(source)[0])
     .map(purchase => plain_demand(source, 0, purchase.target))
   demand = positions.map(at => direct.sum(needs => needs[at]))
   emitted = positions.map(at => demand[at] * lines_for(source, at, :emission(0)).sum())
@@ -638,7 +638,7 @@ test "a large loop of confidential processes gets the plain figures and warnings
   (gain, is_followed) = each((0.75, true), (0.985, false))
   size = 65 + Int(seed % 30)
   source = samples.model_with_loop(seed, size, gain)
-  links = recipes.of(source)[..size].map(recipe => confidential_inputs(source, recipe))
+  links = recipes.of(source)[..size].map(recipe => recipes.confidential_inputs(source, recipe))
   expect (loops.Loop.new(links) is :followed(_)) == is_followed
 
   expect_plain_totals(source)

@@ -1,6 +1,6 @@
 // What each confidential process adds to one kind of figure, such as its customers' emissions.
 import ./exposure { Contribution }
-import ./model { Model }
+import ./inventory { Inventory }
 import ./network { Network }
 import ./recipes { Recipe, Term }
 import ./totals { Footprint, TooLarge }
@@ -17,9 +17,9 @@ pub type Ledger { accounts: List<Account> }
 // How much of a confidential product a customer needs, who supplies it, and by way of whom.
 pub data Need { process: Size, amount: F64, supplier: Size, gateways: [Size] }
 
-fn Ledger.new<E>(source: Model, account_of: fn(Size) -> Account fails E) -> Ledger fails E {
+fn Ledger.new<E>(inventory: Inventory, account_of: fn(Size) -> Account fails E) -> Ledger fails E {
   var accounts = List<Account>()
-  for at, process in source.processes {
+  for at, process in inventory.source.processes {
     accounts.push(if process.is_confidential { account_of(at) } else { Account {} })
   }
 
@@ -28,14 +28,9 @@ fn Ledger.new<E>(source: Model, account_of: fn(Size) -> Account fails E) -> Ledg
 
 // The public products that are consumed. Finding what's embodied in a product takes a solve, so
 // that's only done for those in `weighed`. `chain` has the links among confidential processes.
-pub fn of_inputs(
-  source: Model,
-  all_recipes: [Recipe],
-  edit chain: Network,
-  weighed: Set<Size>,
-) -> Ledger {
-  inputs = all_recipes.map(recipe => recipes.public_inputs(source, recipe))
-  Ledger.new(source, at => {
+pub fn of_inputs(inventory: Inventory, edit chain: Network, weighed: Set<Size>) -> Ledger {
+  inputs = List.filled_by(inventory.recipes.size, at => inventory.public_inputs(at))
+  Ledger.new(inventory, at => {
     listed =
       inputs[at].map(term => Entry { target: term.target, amount: term.amount, gross: term.amount })
     if not weighed.has(at) { return Account { listed } }
@@ -49,28 +44,35 @@ pub fn of_inputs(
 
     embodied = recipes.merged(consumed)
     if embodied.any(term => not term.amount.is_finite()) {
-      fail TooLarge { process: source.processes[at].id }
+      fail TooLarge { process: inventory.source.processes[at].id }
     }
 
     Account { listed, embodied }
   })
 }
 
-// `footprints` has the totals of the confidential processes alone.
-pub fn of_emissions(source: Model, all_recipes: [Recipe], footprints: [Footprint]) -> Ledger {
-  Ledger.new(source, at => {
-    Account {
-      listed: emission_entries(source, all_recipes, at),
-      embodied: net_terms(footprints[at]),
+pub fn of_emissions(inventory: Inventory) -> Ledger {
+  confidential_part = List.filled_by(inventory.recipes.size, at => {
+    emissions: [Term] = if inventory.is_confidential(at) {
+      inventory.recipes[at].emissions
+    } else {
+      []
     }
+
+    Recipe { inputs: inventory.links[at], emissions }
+  })
+
+  footprints = totals.by_recipes(inventory.source, confidential_part)
+  Ledger.new(inventory, at => {
+    Account { listed: emission_entries(inventory, at), embodied: net_terms(footprints[at]) }
   })
 }
 
 // The emissions, with the totals of the public products that a process consumes counted as its own.
-pub fn blended(source: Model, all_recipes: [Recipe], footprints: [Footprint]) -> Ledger {
-  Ledger.new(source, at => {
-    var sums = Map.of(emission_entries(source, all_recipes, at), entry => (entry.target, entry))
-    for input in recipes.public_inputs(source, all_recipes[at]) {
+pub fn blended(inventory: Inventory, footprints: [Footprint]) -> Ledger {
+  Ledger.new(inventory, at => {
+    var sums = Map.of(emission_entries(inventory, at), entry => (entry.target, entry))
+    for input in inventory.public_inputs(at) {
       for total in footprints[input.target] {
         nothing = Entry { target: total.substance, amount: 0.0, gross: 0.0 }
         edit sum = sums.get_or_insert(total.substance, nothing)
@@ -83,11 +85,11 @@ pub fn blended(source: Model, all_recipes: [Recipe], footprints: [Footprint]) ->
   })
 }
 
-pub fn empty(source: Model) -> Ledger { Ledger.new(source, _ => Account {}) }
+pub fn empty(inventory: Inventory) -> Ledger { Ledger.new(inventory, _ => Account {}) }
 
-fn emission_entries(source: Model, all_recipes: [Recipe], process: Size) -> List<Entry> {
-  gross = recipes.gross_emissions(source, source.processes[process])
-  all_recipes[process].emissions.map(term => Entry {
+fn emission_entries(inventory: Inventory, process: Size) -> List<Entry> {
+  gross = recipes.gross_emissions(inventory.source, inventory.source.processes[process])
+  inventory.recipes[process].emissions.map(term => Entry {
     target: term.target,
     amount: term.amount,
     gross: gross[term.target],

@@ -61,10 +61,6 @@ pub fn confidential_inputs(source: Model, recipe: Recipe) -> List<Term> {
   recipe.inputs.filter(input => source.processes[input.target].is_confidential)
 }
 
-pub fn public_inputs(source: Model, recipe: Recipe) -> List<Term> {
-  recipe.inputs.filter(input => not source.processes[input.target].is_confidential)
-}
-
 // For each substance that a process lists, the sum of its lines with credits counted as emissions.
 // That's what the rounding error in the recipe's amount depends on.
 pub fn gross_emissions(source: Model, process: Process) -> Map<Size, F64> {
