@@ -3,6 +3,7 @@ import ./listing
 import ./loops
 import ./model { Exchange, Process }
 import ./model_file
+import ./recipes { Term }
 import ./samples
 
 const header = "unit kg mass 1\nsubstance CO2 kg\n"
@@ -784,6 +785,12 @@ fn emissions_by_name(reduced: Model, at: Size) -> List<(Text, F64)> {
 
 fn input_amounts(reduced: Model, at: Size) -> List<(Size, F64)> {
   reduced.processes[at].inputs.map(line => (line.target, line.amount))
+}
+
+fn Figure.target(self) -> Size {
+  match self {
+    :input(target) | :emission(target) => target
+  }
 }
 
 test "blending changes the exposed processes as a plain reading does, and no others" (seed: u64) {

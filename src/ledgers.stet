@@ -1,5 +1,6 @@
 // What each confidential process adds to one kind of figure, such as its customers' emissions.
-import ./exposure { Contribution }
+import ./customers { Customer, Need, Purchase }
+import ./exposure { Contribution, Exposure, Percent }
 import ./inventory { Inventory }
 import ./network { Network }
 import ./recipes { Recipe, Term }
@@ -14,8 +15,9 @@ data Account { listed: List<Entry> = [], embodied: List<Term> = [] }
 
 pub type Ledger { accounts: List<Account> }
 
-// How much of a confidential product a customer needs, who supplies it, and by way of whom.
-pub data Need { process: Size, amount: F64, supplier: Size, gateways: [Size] }
+// What the suppliers add to one of a customer's lists, and the targets whose figures are exposed,
+// in order. A target may have several terms.
+pub data Addition { terms: List<Term> = [], exposed: List<(Size, Exposure)> = [] }
 
 fn Ledger.new<E>(inventory: Inventory, account_of: fn(Size) -> Account fails E) -> Ledger fails E {
   var accounts = List<Account>()
@@ -26,9 +28,11 @@ fn Ledger.new<E>(inventory: Inventory, account_of: fn(Size) -> Account fails E) 
   Ledger { accounts }
 }
 
-// The public products that are consumed. Finding what's embodied in a product takes a solve, so
-// that's only done for those in `weighed`. `chain` has the links among confidential processes.
-pub fn of_inputs(inventory: Inventory, edit chain: Network, weighed: Set<Size>) -> Ledger {
+// The public products that are consumed. `chain` is the network of the inventory's links.
+pub fn of_inputs(inventory: Inventory, edit chain: Network, max_share: Percent) -> Ledger {
+  // Finding what's embodied in a product takes a solve. An input has no credits, so one purchase
+  // can't cancel out, and only a limit needs it weighed.
+  weighed = if max_share < 100.0 { bought_directly(inventory) } else { Set<Size>() }
   inputs = List.filled_by(inventory.recipes.size, at => inventory.public_inputs(at))
   Ledger.new(inventory, at => {
     listed =
@@ -49,6 +53,17 @@ pub fn of_inputs(inventory: Inventory, edit chain: Network, weighed: Set<Size>) 
 
     Account { listed, embodied }
   })
+}
+
+// The confidential products that public processes buy.
+fn bought_directly(inventory: Inventory) -> Set<Size> {
+  var bought = Set<Size>()
+  for at in 0..inventory.recipes.size {
+    if inventory.is_confidential(at) { continue }
+    for purchase in inventory.confidential_inputs(at) { bought.add(purchase.target) }
+  }
+
+  bought
 }
 
 pub fn of_emissions(inventory: Inventory) -> Ledger {
@@ -85,8 +100,6 @@ pub fn blended(inventory: Inventory, footprints: [Footprint]) -> Ledger {
   })
 }
 
-pub fn empty(inventory: Inventory) -> Ledger { Ledger.new(inventory, _ => Account {}) }
-
 fn emission_entries(inventory: Inventory, process: Size) -> List<Entry> {
   gross = recipes.gross_emissions(inventory.source, inventory.source.processes[process])
   inventory.recipes[process].emissions.map(term => Entry {
@@ -100,8 +113,18 @@ fn net_terms(footprint: Footprint) -> List<Term> {
   footprint.map(total => Term { target: total.substance, amount: total.net })
 }
 
+// The terms and the warnings come from the same contributions, so what's judged is what's written.
+pub fn Ledger.addition_to(self, customer: Customer, max_share: Percent) -> Addition {
+  parts = @contributions(customer.needs)
+  direct_shares = @direct_shares(customer.purchases)
+  Addition {
+    terms: parts.map(part => Term { target: part.target, amount: part.amount }),
+    exposed: exposure.exposed_figures(parts, direct_shares, customer.routes, max_share),
+  }
+}
+
 // Divides a customer's figures by whose recipe lists them.
-pub fn Ledger.contributions(self, needs: [Need]) -> List<Contribution> {
+fn Ledger.contributions(self, needs: [Need]) -> List<Contribution> {
   var parts = List<Contribution>()
   for need in needs {
     for entry in @accounts[need.process].listed {
@@ -120,11 +143,11 @@ pub fn Ledger.contributions(self, needs: [Need]) -> List<Contribution> {
 }
 
 // Divides each of a customer's figures by the supplier that it bought from directly.
-pub fn Ledger.direct_shares(self, purchases: [Term], supplier_of: [Size]) -> Map<Size, List<Term>> {
+fn Ledger.direct_shares(self, purchases: [Purchase]) -> Map<Size, List<Term>> {
   var by_figure = Map<Size, List<Term>>()
   for purchase in purchases {
-    for term in @accounts[purchase.target].embodied {
-      share = Term { target: supplier_of[purchase.target], amount: purchase.amount * term.amount }
+    for term in @accounts[purchase.process].embodied {
+      share = Term { target: purchase.supplier, amount: purchase.amount * term.amount }
       by_figure.get_or_insert(term.target, []).push(share)
     }
   }

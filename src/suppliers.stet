@@ -49,7 +49,7 @@ pub fn of(source: Model) -> List<Size> {
 // all those that can only be reached through it. `positions` says where each process is there.
 pub type Routes {
   links: [List<Term>],
-  purchases: [Term],
+  purchases: List<Term>,
   stops: List<Stop>,
   positions: Map<Size, Size>,
 }
@@ -58,7 +58,7 @@ pub type Routes {
 // that every route to it passes through, which is its own if they share no other.
 data Stop { process: Size, supplier: Size, head: Size, end: Size }
 
-pub fn Routes.new(links: [List<Term>], supplier_of: [Size], purchases: [Term]) -> Routes {
+pub fn Routes.new(links: [List<Term>], supplier_of: [Size], take purchases: List<Term>) -> Routes {
   // The graph has only what's reached, so that its cost doesn't depend on the rest of the model.
   reached = graph.reachable(targets(purchases), process => targets(links[process])).keys()
   var nodes = Map<Size, Size>()
@@ -66,7 +66,7 @@ pub fn Routes.new(links: [List<Term>], supplier_of: [Size], purchases: [Term]) -
 
   customer = reached.size
   routes = graph.Graph.filled_by(customer + 1, (edges, node) => {
-    outgoing = if node == customer { purchases } else { links[reached[node]][..] }
+    outgoing = if node == customer { purchases[..] } else { links[reached[node]][..] }
     for link in outgoing { edges.add(nodes[link.target]) }
   })
 
