@@ -1,7 +1,7 @@
 // Eliminates the confidential processes. For each customer that remains, it works out how much of
 // each confidential product is needed, directly or through other confidential processes, and adds
 // that much of their recipes to the customer's own.
-import ./background { Background }
+import ./blending { Blender }
 import ./customers { Customer }
 import ./exposure { Exposure, Percent }
 import ./inventory { Inventory }
@@ -121,40 +121,6 @@ fn Outcome.new(
   }
 
   Outcome { recipe, warnings }
-}
-
-data Blender { ledger: Ledger, background: Background }
-
-fn Blender.new(inventory: Inventory) -> Blender {
-  background = Background.new(inventory)
-  Blender { ledger: ledgers.blended(inventory, background.footprints), background }
-}
-
-// Takes what the suppliers would add to a customer's two lists, and returns the emissions that
-// replace both.
-fn Blender.blend(
-  edit self,
-  customer: Customer,
-  inputs: Addition,
-  emissions: Addition,
-  max_share: Percent,
-) -> Addition {
-  var blended = @ledger.addition_to(customer, max_share)
-
-  // A product's totals now count as those of the supplier that consumed it. That hides nobody if
-  // they're only the lone supplier's own emission coming back, so then its warning stays.
-  var causes = Map.of_pairs(blended.exposed)
-  for (substance, cause) in emissions.exposed {
-    if cause is :only_from(supplier)
-        and causes.get(substance) != cause
-        and @background.is_all_from(inputs.terms, substance, supplier) {
-      causes[substance] = cause
-    }
-  }
-
-  blended.exposed = causes.map((substance, cause) => (substance, cause))
-  blended.exposed.sort_by_int(((substance, _)) => substance)
-  blended
 }
 
 fn is_finite(recipe: Recipe) -> Bool {

@@ -652,7 +652,7 @@ test "a model with many loops gets the plain figures and warnings" {
   expect_plain_warnings(source)
 }
 
-const blending = Protection { blend: true }
+const with_blend = Protection { blend: true }
 
 test "a supplier's use of its customer's own product is blended too" {
   // power = 1 + 0.5 * fuel and fuel = 4 + power, so power = 6.
@@ -667,7 +667,7 @@ test "a supplier's use of its customer's own product is blended too" {
           emits 4 kg CO2
         """
     ),
-    blending,
+    with_blend,
   )
   expect listing.render(folded.reduced) == header + "\nprocess power kg Power\n  emits 6 kg CO2\n"
 
@@ -694,7 +694,7 @@ test "a product whose total cancels out doesn't make the one who consumes it a s
           emits -1000000.1 kg CO2
         """
     ),
-    blending,
+    with_blend,
   )
   expect folded.warnings.map(warning => warning.cause) == [:only_from(1)]
 }
@@ -705,7 +705,7 @@ fn warned_figures(source: Model, protection: Protection) -> Set<(Size, Figure)> 
 
 test "lines that cancel out take no warning away, wherever they are" (seed: u64) {
   source = samples.random_model(seed, 200)
-  protection = each(Protection {}, blending)
+  protection = each(Protection {}, with_blend)
   changed = samples.with_cancelling_lines(source, seed, is_confidential: each(true, false))
   expect warned_figures(changed, protection).has_all(warned_figures(source, protection))
 }
@@ -864,7 +864,7 @@ fn blended_causes(b: Str, others: Str, customer: Str = "") -> List<Exposure> {
     {b}
     {others}
     """
-  fold(listing.parse(header + text), blending).warnings
+  fold(listing.parse(header + text), with_blend).warnings
     .filter(warning => warning.customer == 0)
     .map(warning => warning.cause)
 }

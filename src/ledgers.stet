@@ -7,11 +7,11 @@ import ./recipes { Recipe, Term }
 import ./totals { Footprint, TooLarge }
 
 // `gross` is the amount with its credits counted as emissions.
-data Entry { target: Size, amount: F64, gross: F64 }
+pub data Entry { target: Size, amount: F64, gross: F64 }
 
 // These are for one unit of a product. `listed` is from its own recipe, and `embodied` also counts
 // the confidential processes behind it. Both are empty for a public process.
-data Account { listed: List<Entry> = [], embodied: List<Term> = [] }
+pub data Account { listed: List<Entry> = [], embodied: List<Term> = [] }
 
 pub type Ledger { accounts: List<Account> }
 
@@ -19,7 +19,8 @@ pub type Ledger { accounts: List<Account> }
 // in order. A target may have several terms.
 pub data Addition { terms: List<Term> = [], exposed: List<(Size, Exposure)> = [] }
 
-fn Ledger.new<E>(inventory: Inventory, account_of: fn(Size) -> Account fails E) -> Ledger fails E {
+pub fn Ledger.new<E>(inventory: Inventory, account_of: fn(Size) -> Account fails E) -> Ledger
+    fails E {
   var accounts = List<Account>()
   for at, process in inventory.source.processes {
     accounts.push(if process.is_confidential { account_of(at) } else { Account {} })
@@ -83,24 +84,7 @@ pub fn of_emissions(inventory: Inventory) -> Ledger {
   })
 }
 
-// The emissions, with the totals of the public products that a process consumes counted as its own.
-pub fn blended(inventory: Inventory, footprints: [Footprint]) -> Ledger {
-  Ledger.new(inventory, at => {
-    var sums = Map.of(emission_entries(inventory, at), entry => (entry.target, entry))
-    for input in inventory.public_inputs(at) {
-      for total in footprints[input.target] {
-        nothing = Entry { target: total.substance, amount: 0.0, gross: 0.0 }
-        edit sum = sums.get_or_insert(total.substance, nothing)
-        sum.amount += input.amount * total.net
-        sum.gross += input.amount * total.gross
-      }
-    }
-
-    Account { listed: sums.values(), embodied: net_terms(footprints[at]) }
-  })
-}
-
-fn emission_entries(inventory: Inventory, process: Size) -> List<Entry> {
+pub fn emission_entries(inventory: Inventory, process: Size) -> List<Entry> {
   gross = recipes.gross_emissions(inventory.source, inventory.source.processes[process])
   inventory.recipes[process].emissions.map(term => Entry {
     target: term.target,
@@ -109,7 +93,7 @@ fn emission_entries(inventory: Inventory, process: Size) -> List<Entry> {
   })
 }
 
-fn net_terms(footprint: Footprint) -> List<Term> {
+pub fn net_terms(footprint: Footprint) -> List<Term> {
   footprint.map(total => Term { target: total.substance, amount: total.net })
 }
 

@@ -1,13 +1,68 @@
-// The totals that blending puts in place of public products, and whose emissions are in them. They
-// are the source's totals, so they have every loop in them, even one through a customer.
-import ./exposure { max_residue }
+// Protects an exposed customer, for --blend. The public products that its suppliers consume are
+// left out of its inputs, and their totals are added to its emissions instead.
+import ./customers { Customer }
+import ./exposure { Percent, max_residue }
 import ./inventory { Inventory }
+import ./ledgers { Account, Addition, Entry, Ledger }
 import ./network { Network }
 import ./recipes { Term }
 import ./totals { Footprint }
 
-pub type Background {
-  pub readonly footprints: List<Footprint>,
+pub type Blender { ledger: Ledger, background: Background }
+
+pub fn Blender.new(inventory: Inventory) -> Blender {
+  background = Background.new(inventory)
+  Blender { ledger: blended_ledger(inventory, background.footprints), background }
+}
+
+// Takes what the suppliers would add to a customer's two lists, and returns the emissions that
+// replace both.
+pub fn Blender.blend(
+  edit self,
+  customer: Customer,
+  inputs: Addition,
+  emissions: Addition,
+  max_share: Percent,
+) -> Addition {
+  var blended = @ledger.addition_to(customer, max_share)
+
+  // A product's totals now count as those of the supplier that consumed it. That hides nobody if
+  // they're only the lone supplier's own emission coming back, so then its warning stays.
+  var causes = Map.of_pairs(blended.exposed)
+  for (substance, cause) in emissions.exposed {
+    if cause is :only_from(supplier)
+        and causes.get(substance) != cause
+        and @background.is_all_from(inputs.terms, substance, supplier) {
+      causes[substance] = cause
+    }
+  }
+
+  blended.exposed = causes.map((substance, cause) => (substance, cause))
+  blended.exposed.sort_by_int(((substance, _)) => substance)
+  blended
+}
+
+// The emissions, with the totals of the public products that a process consumes counted as its own.
+fn blended_ledger(inventory: Inventory, footprints: [Footprint]) -> Ledger {
+  Ledger.new(inventory, at => {
+    var sums = Map.of(ledgers.emission_entries(inventory, at), entry => (entry.target, entry))
+    for input in inventory.public_inputs(at) {
+      for total in footprints[input.target] {
+        nothing = Entry { target: total.substance, amount: 0.0, gross: 0.0 }
+        edit sum = sums.get_or_insert(total.substance, nothing)
+        sum.amount += input.amount * total.net
+        sum.gross += input.amount * total.gross
+      }
+    }
+
+    Account { listed: sums.values(), embodied: ledgers.net_terms(footprints[at]) }
+  })
+}
+
+// The totals that blending puts in place of public products, and whose emissions are in them. They
+// are the source's totals, so they have every loop in them, even one through a customer.
+type Background {
+  footprints: List<Footprint>,
   chain: Network,
   is_consumed: List<Bool>,        // Whether it's a public product that a supplier consumes.
   emitters: List<List<Emitter>>,  // For each substance, in order of supplier.
@@ -22,19 +77,19 @@ data Group { substance: Size, start: Size, end: Size }
 
 data Sum { net: F64 = 0.0, gross: F64 = 0.0 }
 
-pub fn Background.new(inventory: Inventory) -> Background {
-  (source, all_recipes, supplier_of) =
-    (inventory.source, inventory.recipes[..], inventory.supplier_of[..])
-  var is_consumed = List.filled(all_recipes.size, false)
+fn Background.new(inventory: Inventory) -> Background {
+  source = inventory.source
+  var is_consumed = List.filled(source.processes.size, false)
   var lines = List.filled_by(source.substances.size, _ => List<Term>())
-  for at, recipe in all_recipes {
-    if not source.processes[at].is_confidential { continue }
+  for at, recipe in inventory.recipes {
+    if not inventory.is_confidential(at) { continue }
     for input in inventory.public_inputs(at) { is_consumed[input.target] = true }
     for emission in recipe.emissions {
       lines[emission.target].push(Term { ..emission, target: at })
     }
   }
 
+  supplier_of = inventory.supplier_of
   emitters = lines.map(listed => {
     listed
       .sorted_by(line => supplier_of[line.target])
@@ -43,23 +98,18 @@ pub fn Background.new(inventory: Inventory) -> Background {
   })
 
   // A product's own lines may cancel out, and what rounding leaves of them is no second supplier.
-  cancelled = List.filled_by(all_recipes.size, at => {
-    recipes.cancelled_emissions(source, source.processes[at], all_recipes[at])
+  cancelled = List.filled_by(inventory.recipes.size, at => {
+    recipes.cancelled_emissions(source, source.processes[at], inventory.recipes[at])
   })
 
-  var chain = totals.to_customers(source, all_recipes)
-  footprints = totals.along(source, edit chain, all_recipes, cancelled)
+  var chain = totals.to_customers(source, inventory.recipes)
+  footprints = totals.along(source, edit chain, inventory.recipes, cancelled)
   Background { footprints, chain, is_consumed, emitters }
 }
 
 // Whether all of a substance that these public products come with is, on balance, one supplier's
 // emission. That supplier has to list the substance, and some supplier has to consume each product.
-pub fn Background.is_all_from(
-  edit self,
-  products: [Term],
-  substance: Size,
-  supplier: Size,
-) -> Bool {
+fn Background.is_all_from(edit self, products: [Term], substance: Size, supplier: Size) -> Bool {
   added = weighed(products, product => total_of(@footprints[product], substance))
   residue = added.gross * max_residue
 
