@@ -1,12 +1,13 @@
 // Protects an exposed customer, for --blend. The public products that its suppliers consume are
 // left out of its inputs, and their totals are added to its emissions instead.
+import ./amounts { Amount }
 import ./customers { Customer }
-import ./exposure { Percent, max_residue }
+import ./exposure { Percent }
 import ./inventory { Inventory }
-import ./ledgers { Account, Addition, Entry, Ledger }
+import ./ledgers { Account, Addition, Ledger }
 import ./network { Network }
 import ./recipes { Term }
-import ./totals { Footprint }
+import ./totals { Footprint, Total }
 
 pub type Blender { ledger: Ledger, background: Background }
 
@@ -45,17 +46,17 @@ pub fn Blender.blend(
 // The emissions, with the totals of the public products that a process consumes counted as its own.
 fn blended_ledger(inventory: Inventory, footprints: [Footprint]) -> Ledger {
   Ledger.new(inventory, at => {
-    var sums = Map.of(ledgers.emission_entries(inventory, at), entry => (entry.target, entry))
+    var listed = Map.of(inventory.own_emissions(at), own => (own.target, own.amount))
     for input in inventory.public_inputs(at) {
       for total in footprints[input.target] {
-        nothing = Entry { target: total.substance, amount: 0.0, gross: 0.0 }
-        edit sum = sums.get_or_insert(total.substance, nothing)
-        sum.amount += input.amount * total.net
-        sum.gross += input.amount * total.gross
+        listed.get_or_insert(total.target, Amount {}).add(total.amount.times(input.amount))
       }
     }
 
-    Account { listed: sums.values(), embodied: ledgers.net_terms(footprints[at]) }
+    Account {
+      listed: listed.map((target, amount) => Total { target, amount }),
+      embodied: footprints[at].map(total => total.net_term()),
+    }
   })
 }
 
@@ -66,7 +67,7 @@ type Background {
   chain: Network,
   is_consumed: List<Bool>,        // Whether it's a public product that a supplier consumes.
   emitters: List<List<Emitter>>,  // For each substance, in order of supplier.
-  traced: Map<Group, Map<Size, Sum>> = Map(),
+  traced: Map<Group, Map<Size, Amount>> = Map(),
 }
 
 // `lines` has each of the supplier's processes that lists the substance.
@@ -74,8 +75,6 @@ data Emitter { supplier: Size, lines: List<Term> }
 
 // A range of one substance's emitters.
 data Group { substance: Size, start: Size, end: Size }
-
-data Sum { net: F64 = 0.0, gross: F64 = 0.0 }
 
 fn Background.new(inventory: Inventory) -> Background {
   source = inventory.source
@@ -97,21 +96,16 @@ fn Background.new(inventory: Inventory) -> Background {
       .map(own => Emitter { supplier: supplier_of[own[0].target], lines: copy own })
   })
 
-  // A product's own lines may cancel out, and what rounding leaves of them is no second supplier.
-  cancelled = List.filled_by(inventory.recipes.size, at => {
-    recipes.cancelled_emissions(source, source.processes[at], inventory.recipes[at])
-  })
-
   var chain = totals.to_customers(source, inventory.recipes)
-  footprints = totals.along(source, edit chain, inventory.recipes, cancelled)
+  footprints = totals.along(source, edit chain, process => inventory.own_emissions(process))
   Background { footprints, chain, is_consumed, emitters }
 }
 
 // Whether all of a substance that these public products come with is, on balance, one supplier's
 // emission. That supplier has to list the substance, and some supplier has to consume each product.
 fn Background.is_all_from(edit self, products: [Term], substance: Size, supplier: Size) -> Bool {
-  added = weighed(products, product => total_of(@footprints[product], substance))
-  residue = added.gross * max_residue
+  added = weighed(products, product => totals.amount_in(@footprints[product], substance))
+  residue = added.residue()
 
   // Tracing each supplier would take a solve of the whole model for each. But a group that emits
   // too little rules out all its members, so this starts with everyone, and halves the group.
@@ -131,41 +125,25 @@ fn Background.is_all_from(edit self, products: [Term], substance: Size, supplier
 }
 
 // How much of what the products come with is a group's emission.
-fn Background.share_of(edit self, group: Group, products: [Term]) -> Sum {
+fn Background.share_of(edit self, group: Group, products: [Term]) -> Amount {
   if not @traced.has(group) {
     lines =
       @emitters[group.substance][group.start..group.end].flat_map(emitter => copy emitter.lines)
-    var sums = Map<Size, Sum>()
+    var sums = Map<Size, Amount>()
     for share in totals.signed_shares(edit @chain, lines) {
       if not @is_consumed[share.target] { continue }
-      edit sum = sums.get_or_insert(share.target, Sum {})
-      sum.net += share.amount
-      sum.gross += share.amount.abs()
+      sums.get_or_insert(share.target, Amount {}).add(Amount.of(share.amount))
     }
 
     @traced[group] = sums
   }
 
   sums = @traced[group]
-  weighed(products, product => sums.get(product) else Sum {})
+  weighed(products, product => sums.get(product) else Amount {})
 }
 
-fn total_of(footprint: Footprint, substance: Size) -> Sum {
-  at = footprint.partition_point(total => total.substance < substance)
-  if footprint.get(at) is some(total) and total.substance == substance {
-    Sum { net: total.net, gross: total.gross }
-  } else {
-    Sum {}
-  }
-}
-
-fn weighed(products: [Term], per_unit: fn(Size) -> Sum) -> Sum {
-  var sum = Sum {}
-  for product in products {
-    unit = per_unit(product.target)
-    sum.net += product.amount * unit.net
-    sum.gross += product.amount * unit.gross
-  }
-
+fn weighed(products: [Term], per_unit: fn(Size) -> Amount) -> Amount {
+  var sum = Amount {}
+  for product in products { sum.add(per_unit(product.target).times(product.amount)) }
   sum
 }

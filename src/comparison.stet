@@ -35,7 +35,7 @@ pub spec fn is_within(products: [Product], tolerance: F64) -> Bool {
 
 // A footprint's total of the substance that has this name, if it lists one.
 pub spec fn total_of(owner: Model, footprint: [Total], name: Str) -> Total? {
-  footprint.first_where(total => owner.substances.get(total.substance)?.name == name)
+  footprint.first_where(total => owner.substances.get(total.target)?.name == name)
 }
 
 // Whether `changes` has each substance that either footprint lists, with both footprints' figures.
@@ -47,19 +47,18 @@ pub spec fn sets_side_by_side(
   after: [Total],
 ) -> Bool {
   (every total in before {
-    any change in changes { change.substance == total.substance }
+    any change in changes { change.substance == total.target }
   })
     and (every total in after {
       any change in changes {
-        source.substances.get(change.substance)?.name
-          == reduced.substances.get(total.substance)?.name
+        source.substances.get(change.substance)?.name == reduced.substances.get(total.target)?.name
       }
     })
     and (every change in changes {
       source.substances.get(change.substance) is some(substance)
-        and identical(change.before, total_of(source, before, substance.name)?.net else 0.0)
-        and identical(change.gross, total_of(source, before, substance.name)?.gross else 0.0)
-        and identical(change.after, total_of(reduced, after, substance.name)?.net else 0.0)
+        and identical(change.before, total_of(source, before, substance.name)?.amount.net else 0.0)
+        and identical(change.gross, total_of(source, before, substance.name)?.amount.gross else 0.0)
+        and identical(change.after, total_of(reduced, after, substance.name)?.amount.net else 0.0)
     })
 }
 
@@ -91,7 +90,8 @@ pub spec fn keeps_totals(
   every substance in source.substances {
     was = total_of(source, before, substance.name)
     now = total_of(reduced, after, substance.name)
-    ((now?.net else 0.0) - (was?.net else 0.0)).abs() / max(was?.gross else 0.0, 1e-200)
+    ((now?.amount.net else 0.0) - (was?.amount.net else 0.0)).abs()
+        / max(was?.amount.gross else 0.0, 1e-200)
       <= tolerance
   }
 }
@@ -219,53 +219,53 @@ fn source_substances(source: Model, reduced: Model) -> List<Size> {
 // A substance that only one side has counts as zero on the other.
 fn paired(before: Footprint, after: Footprint, substances: [Size]) -> List<Change> {
   claim every total in before {
-    any change in result { change.substance == total.substance }
+    any change in result { change.substance == total.target }
   }
 
   claim every total in after {
-    any change in result { change.substance == substances.get(total.substance) }
+    any change in result { change.substance == substances.get(total.target) }
   }
 
   claim every change in result {
     starts_from(change, before)
       and ends_at(change, after, substances)
       and (substances.has(change.substance)
-        or any total in before { total.substance == change.substance })
+        or any total in before { total.target == change.substance })
   }
 
   var changes = Map<Size, Change>()
   for at, total in before {
-    invariant every done in before[..at] { changes.has(done.substance) }
+    invariant every done in before[..at] { changes.has(done.target) }
     invariant every substance, change in changes {
       change.substance == substance
         and identical(change.after, 0.0)
         and starts_from(change, before)
-        and any done in before { done.substance == substance }
+        and any done in before { done.target == substance }
     }
 
-    changes[total.substance] = Change {
-      substance: total.substance,
-      before: total.net,
-      gross: total.gross,
+    changes[total.target] = Change {
+      substance: total.target,
+      before: total.amount.net,
+      gross: total.amount.gross,
     }
   }
 
   for at, total in after {
-    invariant every done in before { changes.has(done.substance) }
+    invariant every done in before { changes.has(done.target) }
     invariant every done in after[..at] {
-      done.substance < substances.size and changes.has(substances[done.substance])
+      done.target < substances.size and changes.has(substances[done.target])
     }
 
     invariant every substance, change in changes {
       change.substance == substance
         and starts_from(change, before)
-        and (substances.has(substance) or any done in before { done.substance == substance })
+        and (substances.has(substance) or any done in before { done.target == substance })
     }
 
     invariant every _, change in changes { ends_at(change, after[..at], substances) }
 
-    substance = substances[total.substance]
-    changes.get_or_insert(substance, Change { substance }).after = total.net
+    substance = substances[total.target]
+    changes.get_or_insert(substance, Change { substance }).after = total.amount.net
   }
 
   changes.values()

@@ -4,21 +4,21 @@ part of comparison
 // Whether the change has the substance's total in `before`, or zero if there's none.
 spec fn starts_from(change: Change, before: [Total]) -> Bool {
   (any total in before {
-    total.substance == change.substance
-      and identical(change.before, total.net)
-      and identical(change.gross, total.gross)
+    total.target == change.substance
+      and identical(change.before, total.amount.net)
+      and identical(change.gross, total.amount.gross)
   })
     or (identical((change.before, change.gross), (0.0, 0.0))
-      and every total in before { total.substance != change.substance })
+      and every total in before { total.target != change.substance })
 }
 
 // The same for `after`, whose substances have these positions in the source.
 spec fn ends_at(change: Change, after: [Total], substances: [Size]) -> Bool {
   (any total in after {
-    substances.get(total.substance) == change.substance and identical(change.after, total.net)
+    substances.get(total.target) == change.substance and identical(change.after, total.amount.net)
   })
     or (identical(change.after, 0.0)
-      and every total in after { substances.get(total.substance) != change.substance })
+      and every total in after { substances.get(total.target) != change.substance })
 }
 
 // A substance that isn't among the changes is in neither footprint, so its total is zero in both.

@@ -2,22 +2,19 @@
 // `Judge.verdict` lists the rules, and each has a function below it.
 part exposure_proofs
 
+import ./amounts { Amount, max_residue }
 import ./recipes { Term }
 import ./suppliers { Branch, Routes }
 
-// What one confidential process's recipe adds to one of a customer's figures. `gross` is the same
-// with that recipe's credits counted as emissions. suppliers.stet explains the last two fields.
+// What one confidential process's recipe adds to one of a customer's figures. suppliers.stet
+// explains the last two fields.
 pub data Contribution {
   target: Size,
-  amount: F64,
-  gross: F64,
+  amount: Amount,
   process: Size,
   supplier: Size,
   gateways: [Size],
 }
-
-// Less than this share of the amounts that were added may be just rounding error, and hides nobody.
-pub const max_residue = 1e-12
 
 pub type Percent = F64 where 50.0 <= it <= 100.0, "must be from 50 to 100"
 
@@ -44,7 +41,7 @@ fn Judge.verdict(edit self, parts: [Contribution], direct_shares: [Term]) -> Exp
   if of(parts) is some(exposure) { return exposure }
 
   // What the others add cancels out, or is lost in the rounding.
-  residue = parts.sum(part => part.gross * max_residue)
+  residue = parts.sum(part => part.amount.residue())
   by_recipe = shares_by_recipe(parts)
   if sole_share(by_recipe, residue) is some(supplier) { return :only_from(supplier) }
   if sole_gateway(parts, by_recipe, residue) is some(supplier) { return :only_through(supplier) }
@@ -90,7 +87,7 @@ pub fn of(parts: [Contribution]) -> Exposure? {
 
 // Divides a figure by whose recipe lists it.
 fn shares_by_recipe(parts: [Contribution]) -> List<Term> {
-  summed(parts.map(part => Term { target: part.supplier, amount: part.amount }))
+  summed(parts.map(part => Term { target: part.supplier, amount: part.amount.net }))
     .filter(share => share.amount != 0.0)
 }
 
@@ -103,7 +100,9 @@ fn sole_share(shares: [Term], residue: F64) -> Size? {
 fn sole_gateway(parts: [Contribution], by_recipe: [Term], residue: F64) -> Size? {
   var passing = List<Term>()
   for part in parts {
-    for gateway in part.gateways { passing.push(Term { target: gateway, amount: part.amount }) }
+    for gateway in part.gateways {
+      passing.push(Term { target: gateway, amount: part.amount.net })
+    }
   }
 
   shares = recipes.merged(passing)
@@ -118,11 +117,11 @@ fn sole_gateway(parts: [Contribution], by_recipe: [Term], residue: F64) -> Size?
 // the smallest branch, so not a mere reseller, and then the first in the model.
 fn Judge.sole_branch(edit self, parts: [Contribution], residue: F64) -> Size? {
   // Only a credit can leave a supplier alone that's behind one who isn't.
-  if parts.all(part => part.amount > 0.0) { return none }
+  if parts.all(part => part.amount.net > 0.0) { return none }
   if @branches is none { @branches = @routes.branches() }
   branches = try @branches
 
-  tally = @routes.tally(parts.map(part => Term { target: part.process, amount: part.amount }))
+  tally = @routes.tally(parts.map(part => Term { target: part.process, amount: part.amount.net }))
   alone = branches.filter_map(branch => {
     share = tally.inside(branch)
     is_alone = share != 0.0 and (tally.whole() - share).abs() <= residue
@@ -158,13 +157,13 @@ pub fn summed(shares: [Term]) -> List<Term> {
 // Whether `part` adds to its figure, and all else that does has its supplier, or one of its
 // gateways.
 pub spec fn stands_alone(part: Contribution, all: [Contribution]) -> Bool {
-  part.amount != 0.0
+  part.amount.net != 0.0
     and ((every other in all {
-      other.target != part.target or other.amount == 0.0 or other.supplier == part.supplier
+      other.target != part.target or other.amount.net == 0.0 or other.supplier == part.supplier
     })
       or (any gateway in part.gateways {
         every other in all {
-          other.target != part.target or other.amount == 0.0 or other.gateways.has(gateway)
+          other.target != part.target or other.amount.net == 0.0 or other.gateways.has(gateway)
         }
       }))
 }
@@ -185,13 +184,13 @@ pub fn exposed_figures(
   }
 
   // A contribution of nothing mustn't pass for a second supplier.
-  var parts = contributions.filter(part => part.amount != 0.0)
+  var parts = contributions.filter(part => part.amount.net != 0.0)
   parts.sort_by_int(part => part.target)
 
   var judge = Judge { routes, max_share }, exposed = List<(Size, Exposure)>()
   figures = parts.chunks_by(part => part.target)
   prove every part in contributions {
-    if part.amount != 0.0 {
+    if part.amount.net != 0.0 {
       any other in parts { identical(other, part) }
     }
   }
@@ -208,7 +207,7 @@ pub fn exposed_figures(
 
     prove every part in figure {
       part.target == figure[0].target
-        and part.amount != 0.0
+        and part.amount.net != 0.0
         and any other in contributions { identical(other, part) }
     }
 

@@ -17,7 +17,7 @@ proof fn lone_part_is_exposed(part: Contribution, figure: [Contribution], all: [
   require stands_alone(part, all), figure.size > 0
   require every each in figure {
     each.target == part.target
-      and each.amount != 0.0
+      and each.amount.net != 0.0
       and any other in all { identical(other, each) }
   }
 

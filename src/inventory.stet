@@ -1,7 +1,9 @@
 // A model in the form that folding works on. Each list has an entry for each of its processes.
+import ./amounts { Amount }
 import ./model { Model }
 import ./recipes { Recipe, Term }
 import ./suppliers
+import ./totals { Total }
 
 pub type Inventory {
   pub readonly source: read Model,
@@ -40,4 +42,14 @@ pub fn Inventory.confidential_inputs(self, process: Size) -> List<Term> {
 
 pub fn Inventory.public_inputs(self, process: Size) -> List<Term> {
   @recipes[process].inputs.filter(input => not @is_confidential(input.target))
+}
+
+// The emissions in a process's recipe, each with the gross of all the lines that it was added up
+// from. So what rounding leaves of lines that cancel out can't pass for a supplier's share.
+pub fn Inventory.own_emissions(self, process: Size) -> List<Total> {
+  gross = recipes.gross_emissions(@source, @source.processes[process])
+  @recipes[process].emissions.map(term => Total {
+    target: term.target,
+    amount: Amount { net: term.amount, gross: gross[term.target] },
+  })
 }

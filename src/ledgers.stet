@@ -4,14 +4,11 @@ import ./exposure { Contribution, Exposure, Percent }
 import ./inventory { Inventory }
 import ./network { Network }
 import ./recipes { Recipe, Term }
-import ./totals { Footprint, TooLarge }
-
-// `gross` is the amount with its credits counted as emissions.
-pub data Entry { target: Size, amount: F64, gross: F64 }
+import ./totals { TooLarge, Total }
 
 // These are for one unit of a product. `listed` is from its own recipe, and `embodied` also counts
 // the confidential processes behind it. Both are empty for a public process.
-pub data Account { listed: List<Entry> = [], embodied: List<Term> = [] }
+pub data Account { listed: List<Total> = [], embodied: List<Term> = [] }
 
 pub type Ledger { accounts: List<Account> }
 
@@ -36,8 +33,7 @@ pub fn of_inputs(inventory: Inventory, edit chain: Network, max_share: Percent) 
   weighed = if max_share < 100.0 { bought_directly(inventory) } else { Set<Size>() }
   inputs = List.filled_by(inventory.recipes.size, at => inventory.public_inputs(at))
   Ledger.new(inventory, at => {
-    listed =
-      inputs[at].map(term => Entry { target: term.target, amount: term.amount, gross: term.amount })
+    listed = inputs[at].map(Total.of)
     if not weighed.has(at) { return Account { listed } }
 
     var consumed = List<Term>()
@@ -80,21 +76,11 @@ pub fn of_emissions(inventory: Inventory) -> Ledger {
 
   footprints = totals.by_recipes(inventory.source, confidential_part)
   Ledger.new(inventory, at => {
-    Account { listed: emission_entries(inventory, at), embodied: net_terms(footprints[at]) }
+    Account {
+      listed: inventory.own_emissions(at),
+      embodied: footprints[at].map(total => total.net_term()),
+    }
   })
-}
-
-pub fn emission_entries(inventory: Inventory, process: Size) -> List<Entry> {
-  gross = recipes.gross_emissions(inventory.source, inventory.source.processes[process])
-  inventory.recipes[process].emissions.map(term => Entry {
-    target: term.target,
-    amount: term.amount,
-    gross: gross[term.target],
-  })
-}
-
-pub fn net_terms(footprint: Footprint) -> List<Term> {
-  footprint.map(total => Term { target: total.substance, amount: total.net })
 }
 
 // The terms and the warnings come from the same contributions, so what's judged is what's written.
@@ -102,7 +88,7 @@ pub fn Ledger.addition_to(self, customer: Customer, max_share: Percent) -> Addit
   parts = @contributions(customer.needs)
   direct_shares = @direct_shares(customer.purchases)
   Addition {
-    terms: parts.map(part => Term { target: part.target, amount: part.amount }),
+    terms: parts.map(part => Term { target: part.target, amount: part.amount.net }),
     exposed: exposure.exposed_figures(parts, direct_shares, customer.routes, max_share),
   }
 }
@@ -111,11 +97,10 @@ pub fn Ledger.addition_to(self, customer: Customer, max_share: Percent) -> Addit
 fn Ledger.contributions(self, needs: [Need]) -> List<Contribution> {
   var parts = List<Contribution>()
   for need in needs {
-    for entry in @accounts[need.process].listed {
+    for total in @accounts[need.process].listed {
       parts.push(Contribution {
-        target: entry.target,
-        amount: entry.amount * need.amount,
-        gross: entry.gross * need.amount,
+        target: total.target,
+        amount: total.amount.times(need.amount),
         process: need.process,
         supplier: need.supplier,
         gateways: need.gateways,

@@ -74,14 +74,6 @@ pub fn gross_emissions(source: Model, process: Process) -> Map<Size, F64> {
   sums
 }
 
-// How much more that is than each of the recipe's amounts, where the process's lines partly cancel.
-pub fn cancelled_emissions(source: Model, process: Process, recipe: Recipe) -> List<Term> {
-  gross = gross_emissions(source, process)
-  recipe.emissions
-    .map(term => Term { ..term, amount: gross[term.target] - term.amount.abs() })
-    .filter(term => term.amount > 0.0)
-}
-
 // `process` and `target` are names for the message.
 fn convert(exchange: Exchange, units: [Unit], to: Size, process: Str, target: Str) -> Term {
   given = units[exchange.unit]

@@ -8,7 +8,7 @@ import ./totals { Footprint }
 
 pub fn totals_table(source: Model, process: Process, footprint: Footprint) -> Text {
   rows: List<List<Text>> =
-    footprint.map(total => [substance_cell(source, total.substance), figure(total.net)])
+    footprint.map(total => [substance_cell(source, total.target), figure(total.amount.net)])
   product_table(source, process, ["total"], rows)
 }
 

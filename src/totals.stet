@@ -1,14 +1,29 @@
 // Works out what one unit of each product emits, over its whole supply chain.
+import ./amounts { Amount }
 import ./model { Model }
 import ./network { Network }
 import ./recipes { Recipe, Term }
 
-// `gross` counts credits as if they were emissions. It's the size of the numbers that were added,
-// which is what rounding error depends on, even where they cancel out.
-pub data Total { substance: Size, net: F64, gross: F64 }
+// Like a term, it's an amount of a substance or a product, but it has the gross too.
+pub data Total { target: Size, amount: Amount }
 
-// A product's totals, in order of substance. Those that nothing contributes to are left out.
+pub fn Total.of(term: Term) -> Total {
+  Total { target: term.target, amount: Amount.of(term.amount) }
+}
+
+pub fn Total.net_term(self) -> Term { Term { target: @target, amount: @amount.net } }
+
+// A product's total of each substance, in order. Those that nothing contributes to are left out.
 pub type Footprint = List<Total>
+
+pub fn amount_in(footprint: Footprint, substance: Size) -> Amount {
+  at = footprint.partition_point(total => total.target < substance)
+  if footprint.get(at) is some(total) and total.target == substance {
+    total.amount
+  } else {
+    Amount {}
+  }
+}
 
 pub data TooLarge { process: Text }
 
@@ -19,11 +34,12 @@ pub TooLarge is Shown {
 // Whether each total is of a different substance, and each of those is below `end`.
 pub spec fn is_in_order(footprint: [Total], end: Int) -> Bool {
   every j, total in footprint {
-    total.substance < end and every i in 0..j { footprint[i].substance < total.substance }
+    total.target < end and every i in 0..j { footprint[i].target < total.target }
   }
 }
 
-// Returns a footprint for each process.
+// Returns a footprint for each process. It adds up the recipes' amounts, and not their lines, so
+// only a process's net credit counts toward the tolerance.
 pub fn of(source: Model) -> List<Footprint> {
   claim if succeeds { result.size == source.processes.size }
   claim if succeeds {
@@ -41,59 +57,63 @@ pub fn by_recipes(source: Model, all_recipes: [Recipe]) -> List<Footprint> {
   }
 
   var chain = to_customers(source, all_recipes)
-  along(source, edit chain, all_recipes, cancelled: [])
+  along(source, edit chain, process => all_recipes[process].emissions.map(Total.of))
 }
 
 // Leads from each product to the processes that consume it.
 pub fn to_customers(source: Model, all_recipes: [Recipe]) -> Network {
-  Network.new(source, by_target(source.processes.size, all_recipes, recipe => recipe.inputs[..]))
+  var links = List.filled_by(source.processes.size, _ => List<Term>())
+  for process, recipe in all_recipes {
+    for input in recipe.inputs { links[input.target].push(Term { ..input, target: process }) }
+  }
+
+  Network.new(source, links)
 }
 
-// Spreads the recipes' emissions along `chain`. For each process that it has, `cancelled` says how
-// much more its lines would come to if its credits were emissions, which only adds to `gross`.
-pub fn along(
+// Spreads what each process emits itself along `chain`, both the net amounts and the gross ones.
+pub fn along<E>(
   source: Model,
   edit chain: Network,
-  all_recipes: [Recipe],
-  cancelled: [List<Term>],
+  own_emissions: fn(Size) -> List<Total> fails E,
 ) -> List<Footprint> {
   claim if succeeds { result.size == source.processes.size }
   claim if succeeds {
     every footprint in result { is_in_order(footprint, source.substances.size) }
   }
 
-  emitters = by_target(source.substances.size, all_recipes, recipe => recipe.emissions[..])
-  cancellers = by_target(source.substances.size, cancelled, terms => terms[..])
+  // For each substance, what each process emits on balance, and how much more its gross is.
+  var emitters = List.filled_by(source.substances.size, _ => List<Term>())
+  var cancelled = List.filled_by(source.substances.size, _ => List<Term>())
+  for process in 0..source.processes.size {
+    for own in own_emissions(process) {
+      emitters[own.target].push(Term { target: process, amount: own.amount.net })
+      excess = own.amount.gross - own.amount.net.abs()
+      if excess > 0.0 {
+        cancelled[own.target].push(Term { target: process, amount: excess })
+      }
+    }
+  }
+
   var footprints = List.filled_by(source.processes.size, _ => List<Total>())
   for substance in 0..source.substances.size {
     invariant every footprint in footprints { is_in_order(footprint, substance) }
 
     for share in signed_shares(edit chain, emitters[substance]) {
-      add_share(edit footprints[share.target], substance, share.amount, share.amount.abs())
+      add_share(edit footprints[share.target], substance, Amount.of(share.amount))
     }
 
-    for share in chain.spread(cancellers[substance]) {
-      add_share(edit footprints[share.target], substance, 0.0, share.amount)
+    for share in chain.spread(cancelled[substance]) {
+      add_share(edit footprints[share.target], substance, Amount { gross: share.amount })
     }
   }
 
   for process, footprint in footprints {
-    if footprint.any(total => not total.gross.is_finite()) {
+    if footprint.any(total => not total.amount.gross.is_finite()) {
       fail TooLarge { process: source.processes[process].id }
     }
   }
 
   footprints
-}
-
-// Turns a list for each process into a list for each target, whose terms give the processes.
-fn by_target<T>(count: Size, processes: [T], terms_of: fn(T) -> [Term]) -> List<List<Term>> {
-  var lists = List.filled_by(count, _ => List<Term>())
-  for at, process in processes {
-    for term in terms_of(process) { lists[term.target].push(Term { ..term, target: at }) }
-  }
-
-  lists
 }
 
 // What one substance's emitters add to each product, and then what its credits take away.
@@ -112,13 +132,12 @@ pub fn signed_shares(edit chain: Network, emitters: [Term]) -> List<Term> {
   shares
 }
 
-fn add_share(edit footprint: Footprint, substance: Size, net: F64, gross: F64) {
+fn add_share(edit footprint: Footprint, substance: Size, amount: Amount) {
   claim if is_in_order(old footprint, substance + 1) { is_in_order(footprint, substance + 1) }
 
-  if edit footprint.last() is some(total) and total.substance == substance {
-    total.net += net
-    total.gross += gross
+  if edit footprint.last() is some(total) and total.target == substance {
+    total.amount.add(amount)
   } else {
-    footprint.push(Total { substance, net, gross })
+    footprint.push(Total { target: substance, amount })
   }
 }

@@ -19,9 +19,9 @@ test "power that's used to make fuel counts each time around" {
       emits -14 kg CO2
     process air kg Air
     """)
-  expect footprints[0] == [Total { substance: 0, net: 7.0, gross: 7.0 }]
-  expect footprints[1] == [Total { substance: 0, net: 8.0, gross: 8.0 }]
-  expect footprints[2] == [Total { substance: 0, net: 0.0, gross: 28.0 }]
+  expect footprints[0] == [Total { target: 0, amount: Amount { net: 7.0, gross: 7.0 } }]
+  expect footprints[1] == [Total { target: 0, amount: Amount { net: 8.0, gross: 8.0 } }]
+  expect footprints[2] == [Total { target: 0, amount: Amount { net: 0.0, gross: 28.0 } }]
   expect footprints[3].is_empty()
 }
 
@@ -40,7 +40,7 @@ test "a loop that consumes exactly what it makes is refused, whichever process i
 test "a ring that's too long to eliminate has totals, if only half goes round again" {
   var text = "process p0 kg P\nuses 0.5 kg p5000\nemits 1 kg CO2\n"
   for at in 1..=5000 { text.add("process p{at} kg P\nuses 1 kg p{at - 1}\n") }
-  expect totals_of(text).all(footprint => (footprint[0].net - 2.0).abs() <= 1e-13)
+  expect totals_of(text).all(footprint => (footprint[0].amount.net - 2.0).abs() <= 1e-13)
 }
 
 test "a total that overflows is refused" {
@@ -55,7 +55,7 @@ fn expect_plain_totals(source: Model) {
     nets = samples.plain_totals(source, substance.name, amount => amount)
     grosses = samples.plain_totals(source, substance.name, amount => amount.abs())
     for process, footprint in footprints {
-      net = footprint.first_where(total => total.substance == at)?.net else 0.0
+      net = footprint.first_where(total => total.target == at)?.amount.net else 0.0
       converted = net * source.units[substance.unit].scale
       expect (converted - nets[process]).abs() <= 1e-12 * grosses[process]
     }
