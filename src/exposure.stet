@@ -87,8 +87,10 @@ pub fn of(parts: [Contribution]) -> Exposure? {
 
 // Divides a figure by whose recipe lists it.
 fn shares_by_recipe(parts: [Contribution]) -> List<Term> {
-  summed(parts.map(part => Term { target: part.supplier, amount: part.amount.net }))
-    .filter(share => share.amount != 0.0)
+  recipes.summed_as_listed(parts.map(part => Term {
+    target: part.supplier,
+    amount: part.amount.net,
+  })).filter(share => share.amount != 0.0)
 }
 
 // The supplier beside whose share the others come to no more than `residue`.
@@ -146,13 +148,6 @@ fn closest_share(shares: [Term], whole: F64, residue: F64) -> Size? {
 }
 
 fn sum_of(shares: [Term]) -> F64 { shares.sum(share => share.amount) }
-
-// Adds up each supplier's shares. It keeps their order, which decides who is named in a tie.
-pub fn summed(shares: [Term]) -> List<Term> {
-  var sums = Map<Size, F64>()
-  for share in shares { sums.get_or_insert(share.target, 0.0) += share.amount }
-  sums.map((target, amount) => Term { target, amount })
-}
 
 // Whether `part` adds to its figure, and all else that does has its supplier, or one of its
 // gateways.

@@ -121,6 +121,6 @@ fn Ledger.direct_shares(self, purchases: [Purchase]) -> Map<Size, List<Term>> {
     }
   }
 
-  for _, edit shares in by_figure { shares = exposure.summed(shares) }
+  for _, edit shares in by_figure { shares = recipes.summed_as_listed(shares) }
   by_figure
 }

@@ -94,7 +94,16 @@ fn rescaled(amount: F64, from: F64, to: F64) -> F64 {
   (fraction * (from_fraction / to_fraction)).ldexp(exponent + from_exponent - to_exponent)
 }
 
-// Adds up the terms that have the same target, and drops those that come to nothing.
+// Adds up the terms that have the same target. It keeps every target, in the order that they first
+// come, which decides who is named when suppliers' shares tie.
+pub fn summed_as_listed(terms: [Term]) -> List<Term> {
+  var sums = Map<Size, F64>()
+  for term in terms { sums.get_or_insert(term.target, 0.0) += term.amount }
+  sums.map((target, amount) => Term { target, amount })
+}
+
+// The same sums as a recipe has them: in order of target, and without those that come to nothing.
+// It has to sort anyway, and adding up neighbors is quicker than making a map too.
 pub fn merged(take terms: List<Term>) -> List<Term> {
   terms.sort_by_int(term => term.target)
   var sums = List<Term>()

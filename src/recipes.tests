@@ -47,6 +47,17 @@ test "repeats are added up, and what comes to nothing is dropped" {
     == Recipe { inputs: [], emissions: [] }
 }
 
+type Target = Int where 0 <= it <= 3
+
+test "merging gives the sums as listed, but in order and without zeros" (
+  pairs: List<(Target, i8)>,
+) {
+  terms = pairs.map(((target, amount)) => Term { target, amount: F64(amount) })
+  sums = summed_as_listed(terms)
+  expect sums.map(sum => sum.target) == Set.of(terms.map(term => term.target)).keys()
+  expect merged(terms) == sums.filter(sum => sum.amount != 0.0).sorted_by(sum => sum.target)
+}
+
 test "a unit of another dimension is refused" {
   expect steel_recipe("uses 1 MJ ore") fails IncompatibleUnits { target: "ore", .. }
   expect steel_recipe("emits 0 MJ CH4") fails IncompatibleUnits { target: "CH4", .. }
