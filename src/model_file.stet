@@ -126,7 +126,7 @@ pub fn decode(file: [u8]) -> Model fails Damaged {
   body = file[..file.size - checksum_size]
   if file.le32(body.size) != crc.crc32(0, body) { fail :bad_checksum }
 
-  read_model(body, version) catch e {
+  read_body(body, version) catch e {
     match e {
       cursor.Error(error) => fail :malformed(error.offset)
       model.Invalid(reason) => fail :invalid(reason)
@@ -136,7 +136,7 @@ pub fn decode(file: [u8]) -> Model fails Damaged {
 }
 
 // Lists grow as their records are read, so a false count can't make it allocate much.
-fn read_model(body: [u8], version: u8) -> Model {
+fn read_body(body: [u8], version: u8) -> Model {
   var reader = cursor.new(body)
   _ = reader.bytes(magic.size + 1)
   pool = read_pool(edit reader)
