@@ -97,7 +97,8 @@ fn Background.new(inventory: Inventory) -> Background {
   })
 
   var chain = totals.to_customers(source, inventory.recipes)
-  footprints = totals.along(source, edit chain, process => inventory.own_emissions(process))
+  releases = totals.releases_of(source, process => inventory.own_emissions(process))
+  footprints = totals.along(source, edit chain, releases)
   Background { footprints, chain, is_consumed, emitters }
 }
 

@@ -57,7 +57,8 @@ pub fn by_recipes(source: Model, all_recipes: [Recipe]) -> List<Footprint> {
   }
 
   var chain = to_customers(source, all_recipes)
-  along(source, edit chain, process => all_recipes[process].emissions.map(Total.of))
+  releases = releases_of(source, process => all_recipes[process].emissions.map(Total.of))
+  along(source, edit chain, releases)
 }
 
 // Leads from each product to the processes that consume it.
@@ -70,39 +71,45 @@ pub fn to_customers(source: Model, all_recipes: [Recipe]) -> Network {
   Network.new(source, links)
 }
 
-// Spreads what each process emits itself along `chain`, both the net amounts and the gross ones.
-pub fn along<E>(
+// What each process emits of one substance on balance, and how much more its gross is.
+pub type Releases { net: List<Term> = [], excess: List<Term> = [] }
+
+// Takes what each process emits itself, and returns it by substance.
+pub fn releases_of<E>(
   source: Model,
-  edit chain: Network,
   own_emissions: fn(Size) -> List<Total> fails E,
-) -> List<Footprint> {
+) -> List<Releases> {
+  var found = List.filled_by(source.substances.size, _ => Releases {})
+  for process in 0..source.processes.size {
+    for own in own_emissions(process) {
+      edit releases = found[own.target]
+      releases.net.push(Term { target: process, amount: own.amount.net })
+      excess = own.amount.gross - own.amount.net.abs()
+      if excess > 0.0 {
+        releases.excess.push(Term { target: process, amount: excess })
+      }
+    }
+  }
+
+  found
+}
+
+// Spreads each substance's emissions along `chain`, both the net amounts and the gross ones.
+pub fn along(source: Model, edit chain: Network, releases: [Releases]) -> List<Footprint> {
   claim if succeeds { result.size == source.processes.size }
   claim if succeeds {
     every footprint in result { is_in_order(footprint, source.substances.size) }
-  }
-
-  // For each substance, what each process emits on balance, and how much more its gross is.
-  var emitters = List.filled_by(source.substances.size, _ => List<Term>())
-  var cancelled = List.filled_by(source.substances.size, _ => List<Term>())
-  for process in 0..source.processes.size {
-    for own in own_emissions(process) {
-      emitters[own.target].push(Term { target: process, amount: own.amount.net })
-      excess = own.amount.gross - own.amount.net.abs()
-      if excess > 0.0 {
-        cancelled[own.target].push(Term { target: process, amount: excess })
-      }
-    }
   }
 
   var footprints = List.filled_by(source.processes.size, _ => List<Total>())
   for substance in 0..source.substances.size {
     invariant every footprint in footprints { is_in_order(footprint, substance) }
 
-    for share in signed_shares(edit chain, emitters[substance]) {
+    for share in signed_shares(edit chain, releases[substance].net) {
       add_share(edit footprints[share.target], substance, Amount.of(share.amount))
     }
 
-    for share in chain.spread(cancelled[substance]) {
+    for share in chain.spread(releases[substance].excess) {
       add_share(edit footprints[share.target], substance, Amount { gross: share.amount })
     }
   }
