@@ -141,19 +141,29 @@ test "what the removed processes are called makes no difference to the file" (se
   expect model_file.encode(fold(renamed).reduced) == model_file.encode(fold(source).reduced)
 }
 
-// Process 0 is the customer, and the confidential processes a, b and c are 1, 2 and 3.
-fn causes(customer: Str, a: Str, b: Str, c: Str, max_share: Percent = 100.0) -> List<Exposure> {
-  text = """
-    process customer kg Customer
-    {customer}
-    confidential process a kg A
-    {a}
-    confidential process b kg B
-    {b}
-    confidential process c kg C
-    {c}
-    """
-  fold(listing.parse(header + text), Protection { max_share }).warnings
+// Folds a small model, and returns the causes of the customer's warnings. Each text has one
+// process's lines. The customer is process 0. The confidential processes are a, b, c and so on, and
+// are numbered from 1. Any other public ones are x and y.
+fn causes(
+  customer: Str,
+  confidential: [Text],
+  max_share: Percent = 100.0,
+  blend: Bool = false,
+  public: [Text] = [],
+) -> List<Exposure> {
+  var text = header + "process customer kg Customer\n{customer}\n"
+  for at, lines in confidential {
+    id = "abcdef"[at..at + 1]
+    text.add("confidential process {id} kg {id.upper_ascii()}\n{lines}\n")
+  }
+
+  for at, lines in public {
+    id = "xy"[at..at + 1]
+    text.add("process {id} kg {id.upper_ascii()}\n{lines}\n")
+  }
+
+  fold(listing.parse(text), Protection { max_share, blend }).warnings
+    .filter(warning => warning.customer == 0)
     .map(warning => warning.cause)
 }
 
@@ -162,18 +172,17 @@ const emits = "emits 1 kg CO2\n"
 const buys_both = "uses 1 kg a\nuses 1 kg b\n"
 
 test "two suppliers hide each other" {
-  expect causes(buys_both, emits, emits, "").is_empty()
-  expect causes(buys_both, emits + "uses 1 kg b", emits, "").is_empty()
+  expect causes(buys_both, [emits, emits]).is_empty()
+  expect causes(buys_both, [emits + "uses 1 kg b", emits]).is_empty()
 }
 
-test "nothing else hides a supplier" {
-  expect causes("uses 1 kg a\n" + emits, emits, emits, "") == [:only_from(1)]
-  expect causes("uses 1 kg a\nuses 2 kg a", emits + emits, "", "") == [:only_from(1)]
-  expect causes("uses 1 kg a\nuses 0 kg b", emits, emits, "") == [:only_from(1)]
-  expect causes(buys_both, emits, "emits 0 kg CO2", "") == [:only_from(1)]
-  expect causes(buys_both, emits, emits + "emits -1 kg CO2", "") == [:only_from(1)]
-  expect causes("uses 1 kg a\nuses 1e-200 kg b", emits, "emits 1e-200 kg CO2", "")
-    == [:only_from(1)]
+test "a supplier isn't hidden by the customer's share, a repeated line or a share of zero" {
+  expect causes("uses 1 kg a\n" + emits, [emits, emits]) == [:only_from(1)]
+  expect causes("uses 1 kg a\nuses 2 kg a", [emits + emits, ""]) == [:only_from(1)]
+  expect causes("uses 1 kg a\nuses 0 kg b", [emits, emits]) == [:only_from(1)]
+  expect causes(buys_both, [emits, "emits 0 kg CO2"]) == [:only_from(1)]
+  expect causes(buys_both, [emits, emits + "emits -1 kg CO2"]) == [:only_from(1)]
+  expect causes("uses 1 kg a\nuses 1e-200 kg b", [emits, "emits 1e-200 kg CO2"]) == [:only_from(1)]
 }
 
 test "what rounding leaves of lines that cancel isn't a second supplier" {
@@ -182,150 +191,154 @@ test "what rounding leaves of lines that cancel isn't a second supplier" {
     "emits 0.1 kg CO2\nemits 0.2 kg CO2\nemits -0.3 kg CO2",
     "emits 1000000.1 kg CO2\nemits 0.2 kg CO2\nemits -1000000.3 kg CO2",
   )
-  expect causes(buys_both, own, lines, "") == [:only_from(1)]
-  expect causes(buys_both, lines, own, "") == [:only_from(2)]
-  expect causes(buys_both, emits + "uses 1 kg c", lines, "emits 5 kg CO2") == [:only_through(1)]
-  expect causes(buys_both, lines, "", "") == [:only_from(1)]
+  expect causes(buys_both, [own, lines]) == [:only_from(1)]
+  expect causes(buys_both, [lines, own]) == [:only_from(2)]
+  expect causes(buys_both, [emits + "uses 1 kg c", lines, "emits 5 kg CO2"]) == [:only_through(1)]
+  expect causes(buys_both, [lines, ""]) == [:only_from(1)]
 }
 
 test "a supplier whose emissions are all offset upstream hides nobody" {
   offset = "emits 0.3 kg CO2\nuses 3 kg c"
-  expect causes(buys_both, "emits 1.2345 kg CO2", offset, "emits -0.1 kg CO2") == [:only_from(1)]
-  expect causes(buys_both, "emits 1.2345 kg CO2", offset, "emits -0.09 kg CO2").is_empty()
+  expect causes(buys_both, ["emits 1.2345 kg CO2", offset, "emits -0.1 kg CO2"]) == [:only_from(1)]
+  expect causes(buys_both, ["emits 1.2345 kg CO2", offset, "emits -0.09 kg CO2"]).is_empty()
 }
 
 test "an offset supplier hides nobody, even if it has a supplier in common with the other" {
   a = "emits 1.2345 kg CO2\nuses 1 kg c"
   c = "emits 0.1 kg CO2"
-  expect causes(buys_both, a, "uses 3 kg c\nemits -0.3 kg CO2", c) == [:only_through(1)]
-  expect causes(buys_both, a, "uses 3 kg c\nemits -0.29 kg CO2", c).is_empty()
-  expect causes(buys_both, a, "uses 1e-30 kg c", c) == [:only_through(1)]
+  expect causes(buys_both, [a, "uses 3 kg c\nemits -0.3 kg CO2", c]) == [:only_through(1)]
+  expect causes(buys_both, [a, "uses 3 kg c\nemits -0.29 kg CO2", c]).is_empty()
+  expect causes(buys_both, [a, "uses 1e-30 kg c", c]) == [:only_through(1)]
 }
 
 test "a share that's lost in the rounding hides nobody" {
-  expect causes(buys_both, emits, "emits {each(1e-30, 1e-13)} kg CO2", "") == [:only_from(1)]
-  expect causes(buys_both, emits, "emits 1e-11 kg CO2", "").is_empty()
-  expect causes(buys_both, "uses 1 kg customer", "uses 1e-30 kg customer", "") == [:only_from(1)]
+  expect causes(buys_both, [emits, "emits {each(1e-30, 1e-13)} kg CO2"]) == [:only_from(1)]
+  expect causes(buys_both, [emits, "emits 1e-11 kg CO2"]).is_empty()
+  expect causes(buys_both, ["uses 1 kg customer", "uses 1e-30 kg customer"]) == [:only_from(1)]
 }
 
 test "a supplier is exposed even if it's reached by two routes" {
-  expect causes(buys_both, "uses 1 kg c", "uses 1 kg c", emits) == [:only_from(3)]
+  expect causes(buys_both, ["uses 1 kg c", "uses 1 kg c", emits]) == [:only_from(3)]
 }
 
 test "a sole direct supplier is exposed even if it has suppliers of its own" {
-  expect causes(buys_both, emits + "uses 1 kg c", "", emits + "uses 0.5 kg a") == [:only_through(1)]
+  expect causes(buys_both, [emits + "uses 1 kg c", "", emits + "uses 0.5 kg a"])
+    == [:only_through(1)]
 }
 
 test "a supplier that has its own suppliers is exposed, however many resell its product" {
-  maker = emits + "uses 1 kg c"
-  expect causes(buys_both, "uses 1 kg b", maker, emits) == [:only_through(2)]
+  expect causes(buys_both, ["uses 1 kg b", emits + "uses 1 kg c", emits]) == [:only_through(2)]
 
   // Here the customer doesn't buy from the maker at all.
-  with_mine = emits + "uses 1 kg mine\nconfidential process mine kg Mine\n" + emits
-  expect causes(buys_both, "uses 1 kg c", "uses 1 kg c", with_mine) == [:only_through(3)]
+  expect causes(buys_both, ["uses 1 kg c", "uses 1 kg c", emits + "uses 1 kg d", emits])
+    == [:only_through(3)]
 }
 
 test "two processes of one company don't hide each other" {
   acme = "company Acme\n" + emits
-  expect causes(buys_both, acme, acme, "") == [:only_from(1)]
-  expect causes(buys_both, emits + "uses 1 kg c", acme, acme).is_empty()
-  expect causes(buys_both, "uses 1 kg c", acme, acme) == [:only_from(2)]
-  expect causes(buys_both, acme, acme + "uses 1 kg c", emits) == [:only_through(1)]
-  expect causes(buys_both + "uses 1 kg c", acme, acme, "emits 1e-13 kg CO2") == [:only_from(1)]
+  expect causes(buys_both, [acme, acme]) == [:only_from(1)]
+  expect causes(buys_both, [emits + "uses 1 kg c", acme, acme]).is_empty()
+  expect causes(buys_both, ["uses 1 kg c", acme, acme]) == [:only_from(2)]
+  expect causes(buys_both, [acme, acme + "uses 1 kg c", emits]) == [:only_through(1)]
+  expect causes(buys_both + "uses 1 kg c", [acme, acme, "emits 1e-13 kg CO2"]) == [:only_from(1)]
 }
 
 test "only exactly the same company counts, and only among confidential processes" {
   acme = "company Acme\n" + emits
-  expect causes(buys_both, acme, "company {each("ACME", "'Acme '", "b")}\n" + emits, "").is_empty()
-  expect causes(buys_both, "company B\n" + emits, emits, "").is_empty()
-  expect causes(buys_both + acme, acme, "", "") == [:only_from(1)]
+  expect causes(buys_both, [acme, "company {each("ACME", "'Acme '", "b")}\n" + emits]).is_empty()
+  expect causes(buys_both, ["company B\n" + emits, emits]).is_empty()
+  expect causes(buys_both + acme, [acme, ""]) == [:only_from(1)]
 }
 
 test "a company whose processes cancel out hides nobody" {
   buys_all = buys_both + "uses 1 kg c"
-  expect causes(buys_all, "company Acme\n" + emits, "company Acme\nemits -1 kg CO2", emits)
+  expect causes(buys_all, ["company Acme\n" + emits, "company Acme\nemits -1 kg CO2", emits])
     == [:only_from(3)]
-}
-
-// These are processes 4 and 5.
-fn plants(first: Str, second: Str) -> Text {
-  "\nconfidential process d kg D\n{first}\nconfidential process e kg E\n{second}"
 }
 
 test "a company is exposed if each route passes through one of its processes" {
   maker = "company Acme\nuses 1 kg c\n" + emits
-  expect causes(buys_both, "uses 1 kg d", "uses 1 kg e", emits + plants(maker, maker))
+  expect causes(buys_both, ["uses 1 kg d", "uses 1 kg e", emits, maker, maker])
     == [:only_through(4)]
-  expect causes(buys_both, "uses 1 kg d", "uses 1 kg e\nuses 1 kg c", emits + plants(maker, maker))
+  expect causes(buys_both, ["uses 1 kg d", "uses 1 kg e\nuses 1 kg c", emits, maker, maker])
     .is_empty()
 }
 
 test "buying something else from a supplier's supplier opens no route around it" {
   // All the CO2 comes by way of b, though a's company also runs c.
-  upstream = "company Acme\nuses 1 kg d\n" + emits + plants(emits, "")
-  expect causes(buys_both, "company Acme", emits + "uses 1 kg c", upstream) == [:only_through(2)]
+  c = "company Acme\nuses 1 kg d\n" + emits
+  expect causes(buys_both, ["company Acme", emits + "uses 1 kg c", c, emits]) == [:only_through(2)]
 }
 
 test "of two suppliers that a figure all passes through, the one in front is named" {
   reseller = "company Acme\nuses 1 kg a"
   buys = "uses 1 kg d\nuses 1 kg e"
-  expect causes(buys, emits + "uses 1 kg b", emits, plants(reseller, reseller))
-    == [:only_through(4)]
+  expect causes(buys, [emits + "uses 1 kg b", emits, "", reseller, reseller]) == [:only_through(4)]
 }
 
 fn co2(amount: F64) -> Text { "emits {amount} kg CO2\n" }
 
 test "a supplier's part has to be more than the limit, and the customer's own doesn't count" {
-  expect causes(buys_both + co2(1000.0), co2(99.0), emits, "", 98.9) == [:mostly_from(1)]
-  expect causes(buys_both, emits, co2(99.0), "", each(99.0, 100.0)).is_empty()
-  expect causes(buys_both, emits, emits, "", 50.0).is_empty()
-  expect causes(buys_both, emits, co2(1.000000001), "", 50.0) == [:mostly_from(2)]
+  expect causes(buys_both + co2(1000.0), [co2(99.0), emits], max_share: 98.9) == [:mostly_from(1)]
+  expect causes(buys_both, [emits, co2(99.0)], max_share: each(99.0, 100.0)).is_empty()
+  expect causes(buys_both, [emits, emits], max_share: 50.0).is_empty()
+  expect causes(buys_both, [emits, co2(1.000000001)], max_share: 50.0) == [:mostly_from(2)]
 }
 
 test "rounding doesn't put a part that's at the limit over it" {
-  expect causes(buys_both, co2(0.1) + co2(0.2), co2(0.3), "", 50.0).is_empty()
+  expect causes(buys_both, [co2(0.1) + co2(0.2), co2(0.3)], max_share: 50.0).is_empty()
   for percent in 50..100 {
     (a, b) = (F64(percent) / 100.0, F64(100 - percent) / 100.0)
-    expect causes(buys_both, co2(a), co2(b), "", F64(percent)).is_empty()
+    expect causes(buys_both, [co2(a), co2(b)], max_share: F64(percent)).is_empty()
   }
 }
 
 test "a supplier's part is added up with its credits, and then its sign is ignored" {
-  expect causes(buys_both, co2(-9.0), emits, "", 89.0) == [:mostly_from(1)]
-  expect causes(buys_both, co2(9.0), co2(-1.0), "", 90.0).is_empty()
+  expect causes(buys_both, [co2(-9.0), emits], max_share: 89.0) == [:mostly_from(1)]
+  expect causes(buys_both, [co2(9.0), co2(-1.0)], max_share: 90.0).is_empty()
 
   (plant, offset) = ("company Acme\n" + co2(100.0), "company Acme\n" + co2(-99.0))
-  expect causes(buys_both + "uses 1 kg c", plant, offset, co2(9.0), 89.0) == [:mostly_from(3)]
+  expect causes(buys_both + "uses 1 kg c", [plant, offset, co2(9.0)], max_share: 89.0)
+    == [:mostly_from(3)]
 }
 
 test "an input or an emission may come mostly through a direct supplier" {
   line = each(emits, "uses 0.1 kg customer\n")
-  expect causes(buys_both, line + "uses 1 kg c", line, line, 66.0) == [:mostly_through(1)]
-  expect causes(buys_both, line + "uses 1 kg c", line, line, 67.0).is_empty()
+  expect causes(buys_both, [line + "uses 1 kg c", line, line], max_share: 66.0)
+    == [:mostly_through(1)]
+  expect causes(buys_both, [line + "uses 1 kg c", line, line], max_share: 67.0).is_empty()
 
   // What a source that they share lists is divided by how much each of them needs.
-  expect causes(buys_both, line, line + "uses 0.5 kg c", line, 59.0) == [:mostly_through(2)]
-  expect causes(buys_both, line + "uses 0.5 kg c", line + "uses 0.5 kg c", line, 50.0).is_empty()
+  expect causes(buys_both, [line, line + "uses 0.5 kg c", line], max_share: 59.0)
+    == [:mostly_through(2)]
+  expect causes(buys_both, [line + "uses 0.5 kg c", line + "uses 0.5 kg c", line], max_share: 50.0)
+    .is_empty()
 }
 
 test "a figure gets only the first warning that applies" {
-  expect causes(buys_both, emits, "", "", 50.0) == [:only_from(1)]
-  expect causes(buys_both, emits + "uses 1 kg c", "", co2(99.0), 50.0) == [:only_through(1)]
-  expect causes(buys_both, emits + "uses 1 kg c", emits, co2(99.0), 50.0) == [:mostly_from(3)]
+  expect causes(buys_both, [emits, ""], max_share: 50.0) == [:only_from(1)]
+  expect causes(buys_both, [emits + "uses 1 kg c", "", co2(99.0)], max_share: 50.0)
+    == [:only_through(1)]
+  expect causes(buys_both, [emits + "uses 1 kg c", emits, co2(99.0)], max_share: 50.0)
+    == [:mostly_from(3)]
 }
 
 test "a share that's too large to weigh is refused, and not passed over" {
   a = "uses 1e200 kg c"
-  expect causes("uses 1e-200 kg a", a, "", "uses 1e200 kg customer", 50.0) fails TooLarge {
-    process: "a",
-  }
+  expect causes(
+    "uses 1e-200 kg a",
+    [a, "", "uses 1e200 kg customer"],
+    max_share: 50.0,
+  ) fails TooLarge { process: "a" }
 }
 
 test "the warnings are those that a plain search finds" (seed: u64) {
   expect_plain_warnings(each(samples.random_model(seed), samples.model_with_shared_suppliers(seed)))
 }
 
-test "so are the warnings when companies run several processes" (seed: u64) {
+test "with companies that run several processes, the warnings are those of a plain search" (
+  seed: u64,
+) {
   shared = samples.model_with_shared_suppliers(seed)
   source = each(samples.random_model(seed, 30), shared, samples.with_offset_supplier(shared, seed))
   expect_plain_warnings(samples.with_companies(source, seed))
@@ -333,7 +346,7 @@ test "so are the warnings when companies run several processes" (seed: u64) {
 
 fn random_limit(seed: u64) -> Percent { 50.0 + F64(seed % 500) / 10.0 }
 
-test "so are the warnings with a limit on shares" (seed: u64) {
+test "with a limit on shares, the warnings are those of a plain search" (seed: u64) {
   shared = samples.model_with_shared_suppliers(seed)
   source = each(samples.random_model(seed, 30), shared, samples.with_offset_supplier(shared, seed))
   protection = Protection { max_share: random_limit(seed) }
@@ -394,37 +407,24 @@ test "a supplier is exposed wherever it is, if all that doesn't pass through it 
 
 test "of the suppliers behind a credit, the one that makes the figure is named" {
   // a's emission and b's credit cancel out, and c and d only resell what e makes.
-  e = emits + "uses 1 kg mine\nconfidential process mine kg Mine\n" + emits
-  expect causes(
-    buys_both,
-    emits,
-    co2(-1.0) + "uses 1 kg c",
-    "uses 1 kg d" + plants("uses 1 kg e", e),
-  ) == [:only_through(5)]
-  expect causes(
-    buys_both,
-    emits,
-    co2(-0.9) + "uses 1 kg c",
-    "uses 1 kg d" + plants("uses 1 kg e", e),
-  ).is_empty()
+  behind: List<Text> = ["uses 1 kg d", "uses 1 kg e", emits + "uses 1 kg f", emits]
+  expect causes(buys_both, [emits, co2(-1.0) + "uses 1 kg c"] + behind) == [:only_through(5)]
+  expect causes(buys_both, [emits, co2(-0.9) + "uses 1 kg c"] + behind).is_empty()
 }
 
-test "so is one whose footprint is tiny beside the amounts that cancel out" {
+test "a supplier behind a credit is named even if its footprint is tiny beside what cancels out" {
   // c resells what e makes, and e's company also runs a and b.
   (a, b) = ("company Acme\n" + co2(1e13), "company Acme\nuses 1 kg c\nuses 1 kg d\n" + co2(1e13))
-  expect causes(
-    buys_both + "uses 1 kg d",
-    a,
-    b,
-    "uses 1 kg e" + plants(co2(-1e13), "company Acme\n" + emits),
-  ) == [:only_through(3)]
+  e = "company Acme\n" + emits
+  expect causes(buys_both + "uses 1 kg d", [a, b, "uses 1 kg e", co2(-1e13), e])
+    == [:only_through(3)]
 }
 
 test "a company behind a credit is exposed if each route passes through one of its processes" {
-  (maker, reseller) =
-    ("company Acme\nuses 1 kg c\n" + emits, co2(-1.0) + "uses 1 kg d\nuses 1 kg e\n")
-  expect causes(buys_both, emits, reseller, emits + plants(maker, maker)) == [:only_through(4)]
-  expect causes(buys_both, emits, reseller + "uses 1 kg c", emits + plants(maker, maker)).is_empty()
+  maker = "company Acme\nuses 1 kg c\n" + emits
+  reseller = co2(-1.0) + "uses 1 kg d\nuses 1 kg e\n"
+  expect causes(buys_both, [emits, reseller, emits, maker, maker]) == [:only_through(4)]
+  expect causes(buys_both, [emits, reseller + "uses 1 kg c", emits, maker, maker]).is_empty()
 }
 
 // A loop this large is solved by following its links, unless it's slow to settle.
@@ -577,50 +577,33 @@ test "however it's blended, a substance that only one supplier emits is warned a
   }
 }
 
-// The customer buys from a, which is process 1 and emits 3 kg, and from b, which has these lines.
-fn blended_causes(b: Str, others: Str, customer: Str = "") -> List<Exposure> {
-  text = """
-    process customer kg Customer
-    {buys_both}{customer}
-    confidential process a kg A
-    company Acme
-    emits 3 kg CO2
-    confidential process b kg B
-    {b}
-    {others}
-    """
-  fold(listing.parse(header + text), with_blend).warnings
-    .filter(warning => warning.customer == 0)
-    .map(warning => warning.cause)
-}
-
+// The lines of a supplier that emits alone, and of one that brings the customer's totals back.
+const emitter = "company Acme\nemits 3 kg CO2"
 const comes_back = "uses 0.001 kg customer\n"
 
-test "an emission may come back by another product or plant, or beside shares that cancel out" {
-  (b, others) = each(
-    ("uses 1 kg x", "process x kg X\nuses 1 kg y\nprocess y kg Y\nuses 2 kg a"),
-    (
-      "uses 1 kg x",
-      "process x kg X\nuses 1 kg y\nconfidential process y kg Y\ncompany Acme\n" + emits,
-    ),
-    (comes_back + "uses 1000 kg x", "process x kg X\n" + co2(0.1) + co2(0.2) + co2(-0.3)),
-    (
-      comes_back + "uses 1 kg x",
-      "process x kg X\nuses 3 kg y\n" + co2(0.3) + "process y kg Y\n" + co2(-0.1),
-    ),
-    (comes_back + co2(0.3) + "uses 3 kg x", "confidential process x kg X\n" + co2(-0.1)),
+test "a lone supplier keeps its warning if its emission comes back by another product or plant" {
+  (a, b) = (emitter, "uses 1 kg x")
+  expect causes(buys_both, [a, b], blend: true, public: ["uses 1 kg y", "uses 2 kg a"])
+    == [:only_from(1)]
+  expect causes(buys_both, [a, b, "company Acme\n" + emits], blend: true, public: ["uses 1 kg c"])
+    == [:only_from(1)]
+}
+
+test "a lone supplier keeps its warning if its emission comes back beside shares that cancel out" {
+  (b, c, x, y) = each(
+    ("uses 1000 kg x", "", co2(0.1) + co2(0.2) + co2(-0.3), ""),
+    ("uses 1 kg x", "", "uses 3 kg y\n" + co2(0.3), co2(-0.1)),
+    (co2(0.3) + "uses 3 kg c", co2(-0.1), "", ""),
   )
-  expect blended_causes(b, others) == [:only_from(1)]
+  expect causes(buys_both, [emitter, comes_back + b, c], blend: true, public: [x, y])
+    == [:only_from(1)]
 }
 
 test "a small second share that blending adds is left to --max-share" {
-  tiny = co2(1e-9)
-  expect blended_causes(comes_back, "", customer: tiny).is_empty()
-  expect blended_causes(comes_back + "uses 1 kg x", "process x kg X\n" + tiny).is_empty()
-  expect blended_causes(
-    comes_back + "uses 1 kg x",
-    "process x kg X\nuses 1 kg y\nconfidential process y kg Y\n" + tiny,
-  ).is_empty()
+  (tiny, b) = (co2(1e-9), comes_back + "uses 1 kg x")
+  expect causes(buys_both + tiny, [emitter, comes_back], blend: true).is_empty()
+  expect causes(buys_both, [emitter, b], blend: true, public: [tiny]).is_empty()
+  expect causes(buys_both, [emitter, b, tiny], blend: true, public: ["uses 1 kg c"]).is_empty()
 }
 
 test "blending keeps the totals in large loops" (seed: u64) {
