@@ -3,19 +3,8 @@
 # whether it goes round by way of warm water, or uses itself directly.
 set -eu
 
-awk 'function id(i) { return (i % 20 == 7 ? "secret-" : "public-") i }
-BEGIN {
-  srand(1)
-  count = 20000
-  print "unit kg mass 1\nunit g mass 0.001\nsubstance gas kg"
-  for (i = 0; i < count; i++) {
-    if (id(i) ~ /secret/) print "confidential process " id(i) " kg \"Hidden works " i "\""
-    else print "process " id(i) " kg \"Product " i "\""
-    for (n = 0; n < 8; n++) print "uses 62.5 g " id(int(rand() * count) % count)
-    print "emits 1 kg gas"
-  }
-  print "uses 1 g water\nprocess water kg Cooled\nuses 1 g public-1"
-}' > large.txt
+awk -v substances=1 -f "$(dirname "$0")/large_loop.awk" > large.txt
+printf 'uses 1 g water\nprocess water kg Cooled\nuses 1 g public-1\n' >> large.txt
 
 pack() {
   printf "$2" | cat large.txt - > "$1.txt"
